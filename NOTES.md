@@ -1,0 +1,15 @@
+# Notes
+
+## Open questions about the spec
+- **What if the "loop" isn't closed?** Nothing can fill it, but it doesn't enclose a hole either. It's refused with a measurement like any other, under a case of its own, so that nobody takes a gap in a path for a hole.
+- **Are the faces of an available cell available too?** No. A patch uses only the cells that were listed, so a tetrahedron doesn't make its triangles available.
+- **What are "flows"?** A flow is taken to be a chain of edges. Its boundary is what each vertex gains, and filling a chain of vertices finds a flow that meets those gains.
+
+## Rules that must always hold
+1. The boundary of a boundary is exactly zero.
+2. Reversing a cell flips its sign, so a border that two cells share cancels out.
+3. No weight or total is ever rounded, and none overflows.
+4. A patch has exactly the requested loop as its boundary, and uses only available cells.
+5. A refusal's measurement totals zero around every available cell, and something other than zero around the loop.
+6. Every loop gets either a patch or a refusal.
+7. Merging vertices and then taking the boundary gives the same as taking the boundary and then merging.
