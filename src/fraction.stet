@@ -1,0 +1,203 @@
+// Exact fractions of any size. One that fits in two Ints allocates nothing.
+import big { Integer }
+
+type Numerator = Int where it > Int.min_value()
+type Denominator = Int where it > 0
+
+data Large { numerator: Integer, denominator: Integer }
+  where not denominator.negative and not denominator.is_zero()
+
+// A fraction is in lowest terms, and is `large` only if it can't be `small`. So each number has one
+// form, which is what lets `==` compare the parts.
+type Form = small(Numerator, Denominator) | large(Frozen<Large>)
+
+pub type Fraction { form: Form }
+
+Fraction is Equal
+
+// Prints as "3" or "-3/4".
+Fraction is Shown {
+  fn text(self) -> Text {
+    if @is_whole() { "{@numerator()}" } else { "{@numerator()}/{@denominator()}" }
+  }
+}
+
+// The numerator and denominator as claims see them, with no limit on their size.
+pub spec fn Fraction.top(self) -> Int {
+  match @form {
+    :small(numerator, _) => numerator
+    :large(large) => large.numerator.value()
+  }
+}
+
+pub spec fn Fraction.bottom(self) -> Int {
+  claim result > 0
+
+  match @form {
+    :small(_, denominator) => denominator
+    :large(large) => large.denominator.value()
+  }
+}
+
+// Whether this is the number top / bottom.
+pub spec fn Fraction.equals(self, top: Int, bottom: Int) -> Bool {
+  @top() * bottom == top * @bottom()
+}
+
+// `Fraction(3)` is 3, and `Fraction(3, 4)` is three quarters.
+pub fn Fraction.new(numerator: Int, denominator: Int = 1) -> Fraction {
+  require denominator != 0
+  claim result.equals(numerator, denominator)
+
+  reduce(numerator, denominator)
+}
+
+// Returns none if the denominator is zero.
+pub fn Fraction.from_big(numerator: Integer, denominator: Integer) -> Fraction? {
+  claim (result is none) == (denominator.value() == 0)
+  claim if result is some(fraction) { fraction.equals(numerator.value(), denominator.value()) }
+
+  if denominator.is_zero() { none } else { reduce_big(numerator, denominator) }
+}
+
+// The numerator in lowest terms, which has the fraction's sign.
+pub fn Fraction.numerator(self) -> Integer {
+  claim result.value() == @top()
+
+  match @form {
+    :small(numerator, _) => Integer.from_int(numerator)
+    :large(large) => large.numerator
+  }
+}
+
+// The denominator in lowest terms, which is positive.
+pub fn Fraction.denominator(self) -> Integer {
+  claim result.value() == @bottom()
+
+  match @form {
+    :small(_, denominator) => Integer.from_int(denominator)
+    :large(large) => large.denominator
+  }
+}
+
+// Returns -1, 0 or 1.
+pub fn Fraction.sign(self) -> Int {
+  claim result == if @top() < 0 { -1 } else if @top() == 0 { 0 } else { 1 }
+
+  match @form {
+    :small(numerator, _) => numerator.sign()
+    :large(large) => large.numerator.compare(Integer.from_int(0))
+  }
+}
+
+pub fn Fraction.is_zero(self) -> Bool {
+  claim result == (@top() == 0)
+
+  @sign() == 0
+}
+
+pub fn Fraction.is_whole(self) -> Bool {
+  match @form {
+    :small(_, denominator) => denominator == 1
+    :large(large) => large.denominator.to_int() == 1
+  }
+}
+
+pub fn Fraction.neg(self) -> Fraction {
+  claim result.top() == -@top() and result.bottom() == @bottom()
+
+  match @form {
+    :small(numerator, denominator) => Fraction { form: :small(-numerator, denominator) }
+    :large(large) => from_lowest_terms(large.numerator.neg(), copy large.denominator)
+  }
+}
+
+pub fn Fraction.add(self, other: Fraction) -> Fraction {
+  claim result.equals(@top() * other.bottom() + other.top() * @bottom(), @bottom() * other.bottom())
+
+  if @form is :small(a, b) and other.form is :small(c, d) {
+    return reduce(i128(a) * d + i128(c) * b, i128(b) * d)
+  }
+
+  numerator = @numerator().mul(other.denominator()).add(other.numerator().mul(@denominator()))
+  reduce_big(numerator, @denominator().mul(other.denominator()))
+}
+
+pub fn Fraction.sub(self, other: Fraction) -> Fraction {
+  claim result.equals(@top() * other.bottom() - other.top() * @bottom(), @bottom() * other.bottom())
+
+  @add(other.neg())
+}
+
+pub fn Fraction.mul(self, other: Fraction) -> Fraction {
+  claim result.equals(@top() * other.top(), @bottom() * other.bottom())
+
+  if @form is :small(a, b) and other.form is :small(c, d) {
+    return reduce(i128(a) * c, i128(b) * d)
+  }
+
+  reduce_big(@numerator().mul(other.numerator()), @denominator().mul(other.denominator()))
+}
+
+// Returns none if `divisor` is zero.
+pub fn Fraction.div(self, divisor: Fraction) -> Fraction? {
+  claim (result is none) == (divisor.top() == 0)
+  claim if result is some(quotient) {
+    quotient.equals(@top() * divisor.bottom(), @bottom() * divisor.top())
+  }
+
+  if divisor.is_zero() { return none }
+  if @form is :small(a, b) and divisor.form is :small(c, d) {
+    return reduce(i128(a) * d, i128(b) * c)
+  }
+
+  reduce_big(@numerator().mul(divisor.denominator()), @denominator().mul(divisor.numerator()))
+}
+
+// Returns -1, 0 or 1, as this is less than, equal to or greater than `other`.
+pub fn Fraction.compare(self, other: Fraction) -> Int { @sub(other).sign() }
+
+fn reduce(numerator: i128, denominator: i128) -> Fraction {
+  require denominator != 0
+  claim result.equals(numerator, denominator)
+
+  limit = i128(Int.max_value())
+  if not (-limit <= numerator <= limit and -limit <= denominator <= limit) {
+    return reduce_big(Integer.from_i128(numerator), Integer.from_i128(denominator))
+  }
+
+  (top, bottom) = (Int(numerator), Int(denominator))
+  if bottom == 1 { return Fraction { form: :small(top, 1) } }
+  common = top.gcd(bottom) * bottom.sign()
+  Fraction { form: :small(top / common, bottom / common) }
+}
+
+fn reduce_big(numerator: Integer, denominator: Integer) -> Fraction {
+  require not denominator.is_zero()
+  claim result.equals(numerator.value(), denominator.value())
+
+  gcd = numerator.magnitude.gcd(denominator.magnitude)
+  common = Integer.from_sign_and_magnitude(denominator.negative, gcd)
+  from_lowest_terms(divide_exactly(numerator, common), divide_exactly(denominator, common))
+}
+
+// The library's gcd isn't proved, so this checks that it really divides.
+fn divide_exactly(number: Integer, divisor: Integer) -> Integer {
+  claim result.value() * divisor.value() == number.value()
+
+  division = number.div_rem_truncated(divisor) else panic("a common divisor is zero")
+  if not division.remainder.is_zero() { panic("a common divisor leaves a remainder") }
+  division.quotient
+}
+
+fn from_lowest_terms(take numerator: Integer, take denominator: Integer) -> Fraction {
+  claim result.top() == (old numerator).value() and result.bottom() == (old denominator).value()
+
+  if numerator.to_int() is some(top)
+      and top > Int.min_value()
+      and denominator.to_int() is some(bottom) {
+    return Fraction { form: :small(top, bottom) }
+  }
+
+  Fraction { form: :large(Frozen.of(Large { numerator, denominator })) }
+}

@@ -1,0 +1,40 @@
+import big { Integer }
+
+type NonZero = Int where it != 0
+
+// A product of two of these is often too large for the small form.
+type Ratio { top: Int, bottom: NonZero }
+
+fn Ratio.fraction(self) -> Fraction { Fraction(@top, @bottom) }
+
+expect Fraction(1, 3).add(Fraction(1, 6)) == Fraction(1, 2)
+expect Fraction(1, 3).sub(Fraction(1, 2)) == Fraction(-1, 6)
+expect Fraction(2, 3).mul(Fraction(-9, 4)) == Fraction(3, -2)
+expect Fraction(2, 3).div(Fraction(-4, 9)) == Fraction(-3, 2)
+expect Fraction(1).div(Fraction(0)) is none
+expect Fraction.from_big(Integer.from_int(1), Integer.from_int(0)) is none
+expect "{Fraction(6, -8)} {Fraction(4, 2)} {Fraction(0, -5)}" == "-3/4 2 0"
+
+test "a number grows past an Int, and comes back to the same form" {
+  most = Fraction(Int.max_value())
+  least = Fraction(Int.min_value())
+  expect "{most.mul(most)}" == "85070591730234615847396907784232501249"
+  expect "{least.neg()}" == "9223372036854775808" and least.is_whole()
+  expect least.neg().sub(Fraction(1)) == most
+  expect most.mul(most).div(most) == most
+  expect Fraction(Int.min_value(), Int.min_value()) == Fraction(1)
+}
+
+test "equal numbers are equal however they were reached" (x: Ratio, y: Ratio, z: Ratio) {
+  (a, b, c) = (x.fraction(), y.fraction(), z.fraction())
+  expect a.add(b).sub(b) == a
+  expect a.add(b).add(c) == c.add(b).add(a)
+  expect a.mul(b.add(c)) == a.mul(b).add(a.mul(c))
+  expect b.is_zero() or a.mul(b).div(b) == a
+}
+
+test "compare agrees with cross multiplication" (x: Ratio, y: Ratio) {
+  (left, right) = (i128(x.top) * y.bottom, i128(y.top) * x.bottom)
+  order = if left < right { -1 } else if left == right { 0 } else { 1 }
+  expect x.fraction().compare(y.fraction()) == order * x.bottom.sign() * y.bottom.sign()
+}
