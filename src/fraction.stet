@@ -60,6 +60,18 @@ pub fn Fraction.from_big(numerator: Integer, denominator: Integer) -> Fraction? 
   if denominator.is_zero() { none } else { reduce_big(numerator, denominator) }
 }
 
+// The float's exact value, so 0.1 is a little over a tenth. Returns none for an infinity or a NaN.
+pub fn Fraction.from_float(number: F64) -> Fraction? {
+  // A float has 53 significant bits, so the scaled mantissa is a whole number.
+  (mantissa, exponent) = number.frexp()
+  whole = try Integer.from_float(mantissa * F64(1 << 53))
+  shift = exponent - 53
+  reduce_big(whole.shl(max(shift, 0)), Integer.from_int(1).shl(max(-shift, 0)))
+}
+
+// The nearest float, or none if that would be infinite.
+pub fn Fraction.to_float(self) -> F64? { @numerator().divide_to_float(@denominator()) }
+
 // The numerator in lowest terms, which has the fraction's sign.
 pub fn Fraction.numerator(self) -> Integer {
   claim result.value() == @top()

@@ -38,3 +38,19 @@ test "compare agrees with cross multiplication" (x: Ratio, y: Ratio) {
   order = if left < right { -1 } else if left == right { 0 } else { 1 }
   expect x.fraction().compare(y.fraction()) == order * x.bottom.sign() * y.bottom.sign()
 }
+
+expect Fraction.from_float(-0.375) == Fraction(-3, 8)
+expect Fraction.from_float(0.1) == Fraction(3_602_879_701_896_397, 1 << 55)
+expect Fraction.from_float(F64.infinity()) is none and Fraction.from_float(0.0 / 0.0) is none
+expect Fraction(1, 3).to_float() == 1.0 / 3.0
+
+test "a finite float comes back unchanged" (any_float: F64) {
+  for number in [any_float, F64.max_value(), F64.from_bits(1), -0.0] {
+    expect Fraction.from_float(number)?.to_float() == if number.is_finite() { number } else { none }
+  }
+}
+
+test "a fraction that's too large has no float" {
+  most = Fraction.from_float(F64.max_value()) else panic("it's finite")
+  expect most.add(most).to_float() is none
+}
