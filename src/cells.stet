@@ -1,0 +1,35 @@
+// A cell is a list of vertex numbers. Its orders fall into two orientations, and swapping any two
+// vertices goes from one to the other. The order that's stored is the ascending one.
+
+// Returns 1 if the vertices are oriented as their ascending order is, and -1 if they're oriented
+// the other way. Returns 0 if a vertex is repeated, since such a cell is its own reverse.
+pub fn orientation(vertices: [Int]) -> Int {
+  var sign = 1
+  for at, vertex in vertices {
+    for earlier in vertices[..at] {
+      if earlier == vertex { return 0 }
+      if earlier > vertex { sign = -sign }
+    }
+  }
+
+  sign
+}
+
+// The face that's opposite one of a cell's vertices. It's in ascending order if the cell is.
+pub fn face(cell: [Int], opposite: Int) -> List<Int> {
+  require 0 <= opposite < cell.size
+
+  var face = copy cell
+  _ = face.remove(opposite)
+  face
+}
+
+// A cell has a face opposite each vertex, except that a lone vertex has none.
+pub fn face_count(cell: [Int]) -> Int {
+  if cell.size > 1 { cell.size } else { 0 }
+}
+
+// The sign that a face has in its cell's boundary.
+pub fn face_sign(opposite: Int) -> Int {
+  if opposite % 2 == 0 { 1 } else { -1 }
+}
