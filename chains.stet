@@ -3,7 +3,12 @@
 
 pub module
 
+import ./src/chain
 import ./src/fraction
 
 // An exact fraction of any size, which is the type of every weight, reading and total.
 pub type Fraction = fraction.Fraction
+
+// A weighted sum of oriented cells. V can be any type that can be the key of a Map.
+pub type Chain<V: Key + Copy + Owned> = chain.Chain<V>
+pub type Term<V> = chain.Term<V>

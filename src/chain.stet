@@ -1,0 +1,100 @@
+// Weighted sums of oriented cells over the caller's own vertices.
+import ./fraction { Fraction }
+import ./numbering { Numbering }
+import ./sums { Sum }
+
+pub type Chain<V: Key + Copy + Owned> { numbering: Numbering<V>, sum: Sum }
+
+// One cell of a chain, and its weight there.
+pub data Term<V> { cell: List<V>, weight: Fraction }
+
+// Chains are equal if they give each cell the same weight, however they were built.
+pub Chain<V> is Equal {
+  fn equals(self, other: Self) -> Bool {
+    @size() == other.size()
+      and @sum.weights.all((cell, weight) => other.weight(@numbering.vertices_of(cell)) == weight)
+  }
+}
+
+// Prints as "[a, b] + 1/2 [b, c]", or as "0".
+Chain<V: Key + Copy + Owned + Shown> is Shown {
+  fn text(self) -> Text {
+    if @is_zero() { return "0" }
+    var text = ""
+    for term in @terms() {
+      is_negative = term.weight.sign() < 0
+      if not text.is_empty() {
+        text.add(if is_negative { " - " } else { " + " })
+      } else if is_negative {
+        text.add("-")
+      }
+
+      amount = if is_negative { term.weight.neg() } else { term.weight }
+      if amount != Fraction(1) { text.add("{amount} ") }
+      text.add("[{term.cell.map(vertex => "{vertex}").join(", ")}]")
+    }
+
+    text
+  }
+}
+
+pub fn Chain.zero() -> Chain<V> { Chain { numbering: Numbering<V>.new(), sum: Sum.zero() } }
+
+// A single cell: a vertex, an edge from its first vertex to its second, a triangle, a tetrahedron
+// and so on. Swapping two vertices flips its sign, and a cell that repeats a vertex is zero.
+pub fn Chain.cell(vertices: [V], weight: Fraction = Fraction(1)) -> Chain<V> {
+  require not vertices.is_empty()
+
+  var chain = Chain<V>.zero()
+  chain.add_cell(vertices, weight)
+  chain
+}
+
+// The edges from each vertex to the next.
+pub fn Chain.path(vertices: [V]) -> Chain<V> {
+  var path = Chain<V>.zero()
+  for end in 1..vertices.size { path.add_cell(vertices[end - 1..=end]) }
+  path
+}
+
+// The edges from each vertex to the next, and from the last back to the first.
+pub fn Chain.ring(vertices: [V]) -> Chain<V> {
+  var ring = Chain<V>.path(vertices)
+  if not vertices.is_empty() { ring.add_cell([vertices[vertices.size - 1], vertices[0]]) }
+  ring
+}
+
+// Adds to the weight of one cell, in place.
+pub fn Chain.add_cell(edit self, vertices: [V], weight: Fraction = Fraction(1)) {
+  require not vertices.is_empty()
+
+  @sum.add_cell(@numbering.assign(vertices), weight)
+}
+
+// The number of cells whose weight isn't zero.
+pub fn Chain.size(self) -> Int { @sum.weights.size }
+
+pub fn Chain.is_zero(self) -> Bool { @sum.is_zero() }
+
+// The weight of a cell in the orientation given, which is zero if the chain doesn't have the cell.
+pub fn Chain.weight(self, vertices: [V]) -> Fraction {
+  @sum.weight(@numbering.find(vertices) else return Fraction(0))
+}
+
+// Lists the cells in no particular order. Each is oriented so that its weight is positive, apart
+// from a lone vertex, which can't be reversed. So a flow's edges point the way that it runs.
+pub fn Chain.terms(self) -> List<Term<V>> {
+  @sum.weights.map((numbers, weight) => {
+    var cell = @numbering.vertices_of(numbers)
+    if weight.sign() > 0 or cell.size < 2 { return Term { cell, weight } }
+    cell.swap(cell.size - 2, cell.size - 1)
+    Term { cell, weight: weight.neg() }
+  })
+}
+
+// An edge's boundary is its end minus its start, a triangle's is the ring of its edges, and so on.
+// A vertex has none. For a flow, it's the amount that each vertex gains.
+pub fn Chain.boundary(self) -> Chain<V> { Chain { numbering: @numbering, sum: @sum.boundary() } }
+
+// Whether the boundary is zero, as it is for a loop, a watertight surface or a balanced flow.
+pub fn Chain.is_closed(self) -> Bool { @boundary().is_zero() }

@@ -1,0 +1,36 @@
+// Numbers vertices in the order that they're first seen. Cells are oriented by these numbers, so a
+// type of vertex needs no order of its own, and can be a variant.
+
+// Copies share the table until one of them meets a new vertex.
+pub type Numbering<V: Key + Copy + Owned> { vertices: Frozen<Set<V>> }
+
+pub fn Numbering.new() -> Numbering<V> { Numbering { vertices: Frozen.of(Set<V>()) } }
+
+pub fn Numbering.count(self) -> Int { @vertices.size }
+
+// Returns the vertices' numbers, and gives one to each vertex that's new.
+pub fn Numbering.assign(edit self, vertices: [V]) -> List<Int> {
+  var numbers = List<Int>()
+  for vertex in vertices {
+    number = @vertices.position(vertex) else {
+      _ = @vertices.edit_value(known => known.add(vertex))
+      @vertices.size - 1
+    }
+
+    numbers.push(number)
+  }
+
+  numbers
+}
+
+// Returns the vertices' numbers, or none if any of them is new.
+pub fn Numbering.find(self, vertices: [V]) -> List<Int>? {
+  var numbers = List<Int>()
+  for vertex in vertices { numbers.push(try @vertices.position(vertex)) }
+  numbers
+}
+
+// Returns the vertices that were given these numbers.
+pub fn Numbering.vertices_of(self, numbers: [Int]) -> List<V> {
+  numbers.map(number => @vertices.key_at(number))
+}
