@@ -71,6 +71,47 @@ pub fn Chain.add_cell(edit self, vertices: [V], weight: Fraction = Fraction(1)) 
   @sum.add_cell(@numbering.assign(vertices), weight)
 }
 
+// Adds another chain in place, in time that depends on that chain's size and not on this one's.
+pub fn Chain.add_chain(edit self, other: Chain<V>) {
+  for cell, weight in other.sum.weights { @add_cell(other.numbering.vertices_of(cell), weight) }
+}
+
+// Returns the sum. To add up many chains, use `add_chain`, which doesn't copy.
+pub fn Chain.add(self, other: Chain<V>) -> Chain<V> {
+  var total = copy self
+  total.add_chain(other)
+  total
+}
+
+pub fn Chain.sub(self, other: Chain<V>) -> Chain<V> { @add(other.neg()) }
+
+// Returns the chain with every cell reversed.
+pub fn Chain.neg(self) -> Chain<V> { @scale(Fraction(-1)) }
+
+// Returns the chain with every weight multiplied by `factor`.
+pub fn Chain.scale(self, factor: Fraction) -> Chain<V> {
+  Chain { numbering: @numbering, sum: @sum.scale(factor) }
+}
+
+// Replaces each vertex with its image, which merges the vertices that share one. Cells that land on
+// each other add up, and a cell that collapses is dropped. `image` is called once for each vertex.
+pub fn Chain.map_vertices<V: Key + Copy + Owned, W: Key + Copy + Owned, E>(
+  self,
+  image: fn(V) -> W fails E,
+) -> Chain<W> fails E {
+  var mapped = Chain<W>.zero(), images = Map<Int, W>()
+  for cell, weight in @sum.weights {
+    var vertices = List<W>()
+    for number in cell {
+      vertices.push(images.get_or_insert_by(number, () => image(@numbering.vertex(number))))
+    }
+
+    mapped.add_cell(vertices, weight)
+  }
+
+  mapped
+}
+
 // The number of cells whose weight isn't zero.
 pub fn Chain.size(self) -> Int { @sum.weights.size }
 

@@ -30,7 +30,9 @@ pub fn Numbering.find(self, vertices: [V]) -> List<Int>? {
   numbers
 }
 
-// Returns the vertices that were given these numbers.
+// Returns the vertex that was given this number.
+pub fn Numbering.vertex(self, number: Int) -> read V { @vertices.key_at(number) }
+
 pub fn Numbering.vertices_of(self, numbers: [Int]) -> List<V> {
-  numbers.map(number => @vertices.key_at(number))
+  numbers.map(number => @vertex(number))
 }

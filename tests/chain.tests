@@ -43,3 +43,30 @@ test "a flow's boundary shows where it leaks" {
   expect gains.weight([:joint(2)]).is_zero()
   expect flow.terms().has(Term<Node> { cell: [:joint(1), :tap], weight: Fraction(9, 2) })
 }
+
+test "merging the vertices of a crack closes it" {
+  halves = Named.cell(["a", "b", "c"]).add(Named.cell(["a2", "c2", "d"]))
+  expect halves.boundary().size() == 6
+  welded = halves.map_vertices(name => copy name.trim_suffix("2"))
+  expect welded.boundary() == Named.ring(["a", "b", "c", "d"])
+}
+
+data Unknown { name: Text }
+
+test "a merge can change the type of vertex, and can fail" {
+  expect Named.path(["1", "2", "02"]).map_vertices(number_of) == Chain<Int>.cell([1, 2])
+  expect Named.path(["1", "x"]).map_vertices(number_of) fails Unknown { name: "x" }
+}
+
+fn number_of(name: Text) -> Int { name.to_int() else fail Unknown { name } }
+
+test "a merge asks once about each vertex, and not about one that has canceled out" {
+  var asked = List<Text>()
+  chain = Named.ring(["a", "b", "c"]).add(Named.path(["a", "gone", "a"]))
+  _ = chain.map_vertices(name => {
+    asked.push(name)
+    asked.size
+  })
+
+  expect asked.sorted() == ["a", "b", "c"]
+}
