@@ -68,7 +68,20 @@ pub fn Chain.ring(vertices: [V]) -> Chain<V> {
 pub fn Chain.add_cell(edit self, vertices: [V], weight: Fraction = Fraction(1)) {
   require not vertices.is_empty()
 
+  @forget_unused_vertices()
   @sum.add_cell(@numbering.assign(vertices), weight)
+}
+
+// Vertices keep their numbers when their cells cancel out. Once most are unused, this numbers the
+// rest again, so that a chain which keeps changing only needs memory for what it holds now.
+fn Chain.forget_unused_vertices(edit self) {
+  if @numbering.count() <= 2 * @sum.vertex_bound() { return }
+  var numbering = Numbering<V>.new(), sum = Sum.zero()
+  for cell, weight in @sum.weights {
+    sum.add_cell(numbering.assign(@numbering.vertices_of(cell)), weight)
+  }
+
+  self = Chain { numbering, sum }
 }
 
 // Adds another chain in place, in time that depends on that chain's size and not on this one's.

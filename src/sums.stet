@@ -4,11 +4,17 @@ import ./cells
 import ./fraction { Fraction }
 
 // Each cell's vertices are in ascending order, and no weight is zero.
-pub type Sum { pub readonly weights: Map<List<Int>, Fraction> }
+pub type Sum {
+  pub readonly weights: Map<List<Int>, Fraction>,
+  widest: Size,  // No cell has more vertices than this.
+}
 
-pub fn Sum.zero() -> Sum { Sum { weights: Map() } }
+pub fn Sum.zero() -> Sum { Sum { weights: Map(), widest: 0 } }
 
 pub fn Sum.is_zero(self) -> Bool { @weights.is_empty() }
+
+// The cells use at most this many different vertices.
+pub fn Sum.vertex_bound(self) -> Int { @weights.size * @widest }
 
 // The weight of a cell, in the orientation that its vertices are given in.
 pub fn Sum.weight(self, vertices: [Int]) -> Fraction {
@@ -25,6 +31,7 @@ pub fn Sum.add_cell(edit self, vertices: [Int], weight: Fraction) {
 }
 
 fn Sum.add_ascending(edit self, take cell: List<Int>, weight: Fraction) {
+  @widest = max(@widest, cell.size)
   total = if @weights.get(cell) is some(held) { held.add(weight) } else { weight }
   if total.is_zero() { @weights.swap_remove(cell) } else { @weights.put(cell, total) }
 }
