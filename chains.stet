@@ -5,6 +5,7 @@ pub module
 
 import ./src/chain
 import ./src/fraction
+import ./src/measurement
 
 // An exact fraction of any size, which is the type of every weight, reading and total.
 pub type Fraction = fraction.Fraction
@@ -12,3 +13,6 @@ pub type Fraction = fraction.Fraction
 // A weighted sum of oriented cells. V can be any type that can be the key of a Map.
 pub type Chain<V: Key + Copy + Owned> = chain.Chain<V>
 pub type Term<V> = chain.Term<V>
+
+// A number on each oriented cell, which can be totaled along a chain.
+pub type Measurement<V: Key + Copy + Owned> = measurement.Measurement<V>

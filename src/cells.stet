@@ -16,7 +16,7 @@ pub fn orientation(vertices: [Int]) -> Int {
 }
 
 // The face that's opposite one of a cell's vertices. It's in ascending order if the cell is.
-pub fn face(cell: [Int], opposite: Int) -> List<Int> {
+pub fn face<V: Copy>(cell: [V], opposite: Int) -> List<V> {
   require 0 <= opposite < cell.size
 
   var face = copy cell
@@ -25,7 +25,7 @@ pub fn face(cell: [Int], opposite: Int) -> List<Int> {
 }
 
 // A cell has a face opposite each vertex, except that a lone vertex has none.
-pub fn face_count(cell: [Int]) -> Int {
+pub fn face_count<V>(cell: [V]) -> Int {
   if cell.size > 1 { cell.size } else { 0 }
 }
 

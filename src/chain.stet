@@ -152,3 +152,13 @@ pub fn Chain.boundary(self) -> Chain<V> { Chain { numbering: @numbering, sum: @s
 
 // Whether the boundary is zero, as it is for a loop, a watertight surface or a balanced flow.
 pub fn Chain.is_closed(self) -> Bool { @boundary().is_zero() }
+
+// Multiplies the two chains' weights cell by cell, and adds up the products.
+internal fn Chain.dot(self, other: Chain<V>) -> Fraction {
+  var total = Fraction(0)
+  for cell, weight in @sum.weights {
+    total = total.add(weight.mul(other.weight(@numbering.vertices_of(cell))))
+  }
+
+  total
+}
