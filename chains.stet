@@ -3,6 +3,7 @@
 
 pub module
 
+import ./src/cell_set
 import ./src/chain
 import ./src/fraction
 import ./src/measurement
@@ -16,3 +17,7 @@ pub type Term<V> = chain.Term<V>
 
 // A number on each oriented cell, which can be totaled along a chain.
 pub type Measurement<V: Key + Copy + Owned> = measurement.Measurement<V>
+
+// The cells that a patch may use, and what comes of trying to fill a border with them.
+pub type CellSet<V: Key + Copy + Owned> = cell_set.CellSet<V>
+pub type Filling<V: Key + Copy + Owned> = cell_set.Filling<V>

@@ -162,3 +162,8 @@ internal fn Chain.dot(self, other: Chain<V>) -> Fraction {
 
   total
 }
+
+// The sum's vertices have to be numbers that `numbering` gave out.
+internal fn Chain.from_sum(take numbering: Numbering<V>, take sum: Sum) -> Chain<V> {
+  Chain { numbering, sum }
+}

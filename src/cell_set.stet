@@ -1,0 +1,127 @@
+// The cells that are available for a patch, and the search for one.
+import ./cells
+import ./chain { Chain }
+import ./fraction { Fraction }
+import ./matrix { Column }
+import ./measurement { Measurement }
+import ./numbering { Numbering }
+import ./solver { Solver }
+import ./sums { Sum }
+
+// The solver has a column for each cell's boundary and a row for each face, in these sets' orders.
+pub type CellSet<V: Key + Copy + Owned> {
+  numbering: Numbering<V>,
+  cells: Set<List<Int>>,
+  faces: Set<List<Int>>,
+  solver: Solver,
+}
+
+// `patch` has available cells whose boundary is exactly the border. The other two are refusals,
+// whose measurement totals zero around every available cell but not along the border. `hole` is
+// for a closed border, and `not_closed` is for one with loose ends, which no cells could fill.
+pub type Filling<V: Key + Copy + Owned> =
+  | patch(Chain<V>)
+  | hole(Measurement<V>)
+  | not_closed(Measurement<V>)
+
+// Takes cells of any dimension, in either orientation. A cell that's listed twice counts once, and
+// one that repeats a vertex is zero and is left out. A cell's faces aren't added with it.
+//
+// This does the elimination that every `fill` needs, so keep the set to fill several borders.
+pub fn CellSet.of(available: [List<V>]) -> CellSet<V> {
+  require available.all(vertices => not vertices.is_empty())
+
+  var numbering = Numbering<V>.new(), ascending = Set<List<Int>>()
+  for vertices in available {
+    numbers = numbering.assign(vertices)
+    if cells.orientation(numbers) != 0 { ascending.put(numbers.sorted()) }
+  }
+
+  var faces = Set<List<Int>>(), columns = List<Column>()
+  for cell in ascending { columns.push(boundary_column(cell, edit faces)) }
+
+  solver = Solver(faces.size, columns)
+  CellSet { numbering, cells: ascending, faces, solver }
+}
+
+// Adds the cell's faces to `faces`, and returns their signs by their positions there.
+fn boundary_column(cell: [Int], edit faces: Set<List<Int>>) -> Column {
+  var column = Column()
+  for opposite in 0..cells.face_count(cell) {
+    face = cells.face(cell, opposite)
+    row = faces.position(face) else faces.size
+    if row == faces.size { faces.put(face) }
+    column[row] = Fraction(cells.face_sign(opposite))
+  }
+
+  column
+}
+
+// Whether a cell is available, in either orientation.
+pub fn CellSet.has(self, vertices: [V]) -> Bool {
+  @numbering.find(vertices) is some(numbers) and @cells.has(numbers.sorted())
+}
+
+// Finds a weighted sum of the available cells whose boundary is `border`, or shows that there's
+// none. Triangles fill a loop of edges, tetrahedra fill a surface, and edges fill a chain of
+// vertices with a flow. If several patches fit, this returns any one of them.
+pub fn CellSet.fill(self, border: Chain<V>) -> Filling<V> {
+  // These claims hold because each answer is checked below. Nothing is proved of the search.
+  claim if result is :patch(patch) { patch.boundary() == border and @has_cells_of(patch) }
+  claim if result is :hole(measurement) { @is_refuted(border, measurement) and border.is_closed() }
+  claim if result is :not_closed(measurement) {
+    @is_refuted(border, measurement) and not border.is_closed()
+  }
+
+  match @search(border) {
+    :patch(patch) => {
+      if not (patch.boundary() == border and @has_cells_of(patch)) { panic("a patch doesn't fit") }
+      :patch(patch)
+    }
+    :refusal(measurement) => {
+      if not @is_refuted(border, measurement) { panic("a refusal's measurement shows nothing") }
+      if border.is_closed() { :hole(measurement) } else { :not_closed(measurement) }
+    }
+  }
+}
+
+fn CellSet.has_cells_of(self, patch: Chain<V>) -> Bool {
+  patch.terms().all(term => @has(term.cell))
+}
+
+// Such a measurement would total zero along any patch's boundary, so that can't be the border.
+fn CellSet.is_refuted(self, border: Chain<V>, measurement: Measurement<V>) -> Bool {
+  not measurement.total(border).is_zero()
+    and @cells.all(cell => measurement.total_around(@numbering.vertices_of(cell)).is_zero())
+}
+
+type Proposal<V: Key + Copy + Owned> = patch(Chain<V>) | refusal(Measurement<V>)
+
+fn CellSet.search(self, border: Chain<V>) -> Proposal<V> {
+  var target = Column()
+  for term in border.terms() {
+    // If no available cell has this as a face, then a reading on it alone is enough.
+    (row, sign) = @find_face(term.cell) else return :refusal(Measurement.of(Chain.cell(term.cell)))
+    target[row] = term.weight.mul(Fraction(sign))
+  }
+
+  match @solver.solve(target) {
+    :weights(weights) => :patch(@chain_on(@cells, weights))
+    :readings(readings) => :refusal(Measurement.of(@chain_on(@faces, readings)))
+  }
+}
+
+// Returns a face's row, and its orientation compared with that row's.
+fn CellSet.find_face(self, vertices: [V]) -> (Int, Int)? {
+  numbers = try @numbering.find(vertices)
+  (try @faces.position(numbers.sorted()), cells.orientation(numbers))
+}
+
+fn CellSet.chain_on(self, basis: Set<List<Int>>, weights: [Fraction]) -> Chain<V> {
+  var sum = Sum.zero()
+  for at, weight in weights {
+    if not weight.is_zero() { sum.add_cell(basis.key_at(at), weight) }
+  }
+
+  Chain.from_sum(copy @numbering, sum)
+}
