@@ -1,0 +1,122 @@
+// Large inputs whose answers are known, for the benchmark and the tests.
+import chains { Chain }
+import random
+
+pub data Shape { cells: List<List<Int>>, border: Chain<Int> }
+
+// A square of triangles, and its rim. It has a patch unless it's punctured.
+pub fn sheet(side: Int, is_punctured: Bool) -> Shape {
+  var cells = grid(side, (x, y) => x * (side + 1) + y)
+  border = sum_of(cells).boundary()
+  if is_punctured { _ = cells.swap_remove(side * side) }
+  shuffled(cells, border)
+}
+
+// A torus, which has no free edge to start from, and a loop around its tube, which has no patch.
+pub fn torus(side: Int) -> Shape {
+  cells = grid(side, (x, y) => (x % side) * side + y % side)
+  shuffled(cells, Chain.ring(List.filled_by(side, y => y)))
+}
+
+// A cube of tetrahedra, and a surface that they fill.
+pub fn solid(side: Int) -> Shape {
+  (x, y, z) = ((side + 1) * (side + 1), side + 1, 1)
+  var cells = List<List<Int>>()
+  for at in 0..side.pow(3) {
+    corner = at / (side * side) * x + at / side % side * y + at % side * z
+    for (first, second) in [(x, y), (x, z), (y, x), (y, z), (z, x), (z, y)] {
+      cells.push([corner, corner + first, corner + first + second, corner + x + y + z])
+    }
+  }
+
+  shuffled(cells, sum_of(cells).boundary())
+}
+
+// The triangles of that cube, of which most are redundant, and a loop that they fill.
+pub fn foam(side: Int) -> Shape {
+  var cells = List<List<Int>>()
+  for tetrahedron in solid(side).cells {
+    for face in Chain.cell(tetrahedron).boundary().terms() { cells.push(face.cell) }
+  }
+
+  shuffled_with_some_border(cells)
+}
+
+// Scattered sensors with a triangle for any three that hear each other, and a loop that they fill.
+// Each hears about 18 others.
+pub fn sensors(side: Int) -> Shape {
+  var rng = random.new(2), cells = List<List<Int>>()
+  places = List.filled_by(side * side, at => {
+    (F64(at / side) + rng.float(), F64(at % side) + rng.float())
+  })
+
+  for first in 0..places.size {
+    var near = List<Int>()
+    for second in first + 1..min(first + 4 * side, places.size) {
+      if hears(places[first], places[second]) { near.push(second) }
+    }
+
+    for at, third in near {
+      for second in near[..at] {
+        if hears(places[second], places[third]) { cells.push([first, second, third]) }
+      }
+    }
+  }
+
+  shuffled_with_some_border(cells)
+}
+
+// Random triangles with no geometry, which is the worst case, and a loop that they fill.
+pub fn tangle(vertex_count: Int) -> Shape {
+  var rng = random.new(3)
+  cells = List.filled_by(vertex_count * vertex_count / 2, _ => {
+    List.filled_by(3, _ => rng.below(vertex_count))
+  })
+
+  shuffled_with_some_border(cells)
+}
+
+// A grid of pipes, and a demand at one corner for what's supplied at the other.
+pub fn pipes(side: Int) -> Shape {
+  var cells = List<List<Int>>()
+  for at in 0..side * side {
+    if at % side > 0 { cells.push([at - 1, at]) }
+    if at >= side { cells.push([at - side, at]) }
+  }
+
+  shuffled(cells, Chain<Int>.cell([0, side * side - 1]).boundary())
+}
+
+fn hears(a: (F64, F64), b: (F64, F64)) -> Bool { (a.0 - b.0).powi(2) + (a.1 - b.1).powi(2) < 6.0 }
+
+fn grid(side: Int, vertex: fn(Int, Int) -> Int) -> List<List<Int>> {
+  var cells = List<List<Int>>()
+  for x in 0..side {
+    for y in 0..side {
+      cells.push([vertex(x, y), vertex(x + 1, y), vertex(x + 1, y + 1)])
+      cells.push([vertex(x, y), vertex(x + 1, y + 1), vertex(x, y + 1)])
+    }
+  }
+
+  cells
+}
+
+fn sum_of(cells: [List<Int>]) -> Chain<Int> {
+  var sum = Chain<Int>.zero()
+  for cell in cells { sum.add_cell(cell) }
+  sum
+}
+
+// A lucky order mustn't be what makes a search fast.
+fn shuffled(take cells: List<List<Int>>, take border: Chain<Int>) -> Shape {
+  var rng = random.new(1)
+  rng.shuffle(edit cells)
+  Shape { cells, border }
+}
+
+// The border is the boundary of a hundred of the cells, so it has a patch.
+fn shuffled_with_some_border(take cells: List<List<Int>>) -> Shape {
+  var shape = shuffled(cells, Chain.zero())
+  shape.border = sum_of(shape.cells.first_items(100)).boundary()
+  shape
+}
