@@ -102,7 +102,7 @@ fn CellSet.search(self, border: Chain<V>) -> Proposal<V> {
   for term in border.terms() {
     // If no available cell has this as a face, then a reading on it alone is enough.
     (row, sign) = @find_face(term.cell) else return :refusal(Measurement.of(Chain.cell(term.cell)))
-    target[row] = term.weight.mul(Fraction(sign))
+    target[row] = term.weight.times_sign(sign)
   }
 
   match @solver.solve(target) {

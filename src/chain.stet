@@ -3,7 +3,10 @@ import ./fraction { Fraction }
 import ./numbering { Numbering }
 import ./sums { Sum }
 
-pub type Chain<V: Key + Copy + Owned> { numbering: Numbering<V>, sum: Sum }
+pub type Chain<V: Key + Copy + Owned> {
+  internal readonly numbering: Numbering<V>,
+  internal readonly sum: Sum,
+}
 
 // One cell of a chain, and its weight there.
 pub data Term<V> { cell: List<V>, weight: Fraction }
@@ -148,7 +151,11 @@ pub fn Chain.terms(self) -> List<Term<V>> {
 
 // An edge's boundary is its end minus its start, a triangle's is the ring of its edges, and so on.
 // A vertex has none. For a flow, it's the amount that each vertex gains.
-pub fn Chain.boundary(self) -> Chain<V> { Chain { numbering: @numbering, sum: @sum.boundary() } }
+pub fn Chain.boundary(self) -> Chain<V> {
+  claim result.sum.is_boundary_of(@sum) and identical(result.numbering, @numbering)
+
+  Chain { numbering: @numbering, sum: @sum.boundary() }
+}
 
 // Whether the boundary is zero, as it is for a loop, a watertight surface or a balanced flow.
 pub fn Chain.is_closed(self) -> Bool { @boundary().is_zero() }

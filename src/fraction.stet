@@ -124,6 +124,14 @@ pub fn Fraction.neg(self) -> Fraction {
   }
 }
 
+// Multiplies by 1 or -1, which needs no reducing.
+internal fn Fraction.times_sign(self, sign: Int) -> Fraction {
+  require sign == 1 or sign == -1
+  claim result.top() == sign * @top() and result.bottom() == @bottom()
+
+  if sign == 1 { self } else { @neg() }
+}
+
 pub fn Fraction.add(self, other: Fraction) -> Fraction {
   claim result.equals(@top() * other.bottom() + other.top() * @bottom(), @bottom() * other.bottom())
 

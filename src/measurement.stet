@@ -43,7 +43,7 @@ pub fn Measurement.total_around(self, vertices: [V]) -> Fraction {
   var total = Fraction(0)
   for opposite in 0..cells.face_count(vertices) {
     reading = @reading(cells.face(vertices, opposite))
-    total = total.add(reading.mul(Fraction(cells.face_sign(opposite))))
+    total = total.add(reading.times_sign(cells.face_sign(opposite)))
   }
 
   total

@@ -1,13 +1,19 @@
 // Weighted sums of cells whose vertices are numbers. This is the algebra beneath a chain, and is
 // the same for every type of vertex.
+part sum_lemmas
+
 import ./cells
 import ./fraction { Fraction }
+import ./incidence { incidence, over_faces }
+import ./units { is_whole_at, units, units_of_signed, units_of_sum, units_of_zero }
 
-// Each cell's vertices are in ascending order, and no weight is zero.
+// Each cell's vertices are in ascending order.
 pub type Sum {
   pub readonly weights: Map<List<Int>, Fraction>,
   widest: Size,  // No cell has more vertices than this.
 }
+  // A cell that cancels out is gone.
+  claim every _, weight in @weights { weight.top() != 0 }
 
 pub fn Sum.zero() -> Sum { Sum { weights: Map(), widest: 0 } }
 
@@ -18,21 +24,41 @@ pub fn Sum.vertex_bound(self) -> Int { @weights.size * @widest }
 
 // The weight of a cell, in the orientation that its vertices are given in.
 pub fn Sum.weight(self, vertices: [Int]) -> Fraction {
-  stored = @weights.get(vertices.sorted()) else return Fraction(0)
-  stored.mul(Fraction(cells.orientation(vertices)))
+  sign = cells.orientation(vertices)
+  if sign != 0 and @weights.get(vertices.sorted()) is some(stored) {
+    stored.times_sign(sign)
+  } else {
+    Fraction(0)
+  }
 }
 
 // Adds a cell whose vertices are in any order.
 pub fn Sum.add_cell(edit self, vertices: [Int], weight: Fraction) {
   sign = cells.orientation(vertices)
-  if sign != 0 {
-    @add_ascending(vertices.sorted(), weight.mul(Fraction(sign)))
-  }
+  if sign != 0 { @add_ascending(vertices.sorted(), weight.times_sign(sign)) }
 }
 
 fn Sum.add_ascending(edit self, take cell: List<Int>, weight: Fraction) {
+  claim every probe: Probe {
+    if (old self).is_whole_at(probe.scale) and is_whole_at(weight, probe.scale) {
+      @is_whole_at(probe.scale)
+        and @answer(probe) == (old self).answer(probe) + probe.share(old cell, weight)
+    }
+  }
+
   @widest = max(@widest, cell.size)
   total = if @weights.get(cell) is some(held) { held.add(weight) } else { weight }
+  prove every probe: Probe {
+    if @is_whole_at(probe.scale) and is_whole_at(weight, probe.scale) {
+      is_whole_at(total, probe.scale)
+        and units(total, probe.scale) == @units_on(cell, probe.scale) + units(weight, probe.scale)
+        and (total.top() != 0 or units(total, probe.scale) == 0)
+    }
+  } by {
+    if @weights.get(cell) is some(held) { units_of_sum(held, weight, total, probe.scale) }
+    units_of_zero(total, probe.scale)
+  }
+
   if total.is_zero() { @weights.swap_remove(cell) } else { @weights.put(cell, total) }
 }
 
@@ -43,13 +69,87 @@ pub fn Sum.scale(self, factor: Fraction) -> Sum {
 }
 
 pub fn Sum.boundary(self) -> Sum {
+  claim result.is_boundary_of(self)
+
   var boundary = Sum.zero()
-  for cell, weight in @weights { boundary.add_faces(cell, weight) }
+  for at in 0..@weights.size {
+    invariant every probe: Probe {
+      if probe.depth >= 0 and @is_whole_at(probe.scale) {
+        done =
+          @weights.entry_list()[..at].sum(entry => probe.deeper().share(entry.key, entry.value))
+        boundary.is_whole_at(probe.scale) and boundary.answer(probe) == done
+      }
+    }
+
+    boundary.add_faces(@weights.key_at(at), @weights.value_at(at))
+  }
+
   boundary
 }
 
 fn Sum.add_faces(edit self, cell: [Int], weight: Fraction) {
+  claim every probe: Probe {
+    if probe.depth >= 0
+        and (old self).is_whole_at(probe.scale)
+        and is_whole_at(weight, probe.scale) {
+      @is_whole_at(probe.scale)
+        and @answer(probe) == (old self).answer(probe) + probe.deeper().share(cell, weight)
+    }
+  }
+
   for opposite in 0..cells.face_count(cell) {
-    @add_ascending(cells.face(cell, opposite), weight.mul(Fraction(cells.face_sign(opposite))))
+    invariant every probe: Probe {
+      if (old self).is_whole_at(probe.scale) and is_whole_at(weight, probe.scale) {
+        added = units(weight, probe.scale) * over_faces(cell, opposite, probe.cell, probe.depth)
+        @is_whole_at(probe.scale) and @answer(probe) == (old self).answer(probe) + added
+      }
+    }
+
+    sign = cells.face_sign(opposite)
+    signed = weight.times_sign(sign)
+    prove every probe: Probe {
+      if is_whole_at(weight, probe.scale) {
+        is_whole_at(signed, probe.scale)
+          and units(signed, probe.scale) == sign * units(weight, probe.scale)
+      }
+    } by {
+      units_of_signed(weight, sign, signed, probe.scale)
+    }
+
+    @add_ascending(cells.face(cell, opposite), signed)
+  }
+}
+
+// The claims above are written in terms of these definitions.
+
+// A question about a sum: what weight does `cell` have after `depth` boundaries are taken, in units
+// of 1/scale?
+spec data Probe { cell: List<Int>, depth: Int, scale: Int }
+
+spec fn Probe.deeper(self) -> Probe { Probe { ..self, depth: @depth + 1 } }
+
+// What one weighted cell adds to the answer.
+spec fn Probe.share(self, cell: [Int], weight: Fraction) -> Int {
+  units(weight, @scale) * incidence(cell, @cell, @depth)
+}
+
+spec fn Sum.answer(self, probe: Probe) -> Int {
+  @weights.entry_list().sum(entry => probe.share(entry.key, entry.value))
+}
+
+spec fn Sum.is_whole_at(self, scale: Int) -> Bool {
+  scale > 0 and every _, weight in @weights { is_whole_at(weight, scale) }
+}
+
+spec fn Sum.units_on(self, cell: List<Int>, scale: Int) -> Int {
+  if @weights.get(cell) is some(weight) { units(weight, scale) } else { 0 }
+}
+
+// At depth 0, this says that each face's weight is the signed total of the cells that it borders.
+pub spec fn Sum.is_boundary_of(self, whole: Sum) -> Bool {
+  every probe: Probe {
+    if probe.depth >= 0 and whole.is_whole_at(probe.scale) {
+      @is_whole_at(probe.scale) and @answer(probe) == whole.answer(probe.deeper())
+    }
   }
 }
