@@ -1,15 +1,31 @@
 // A cell is a list of vertex numbers. Its orders fall into two orientations, and swapping any two
 // vertices goes from one to the other. The order that's stored is the ascending one.
+import ./parity { parity, passing }
 
 // Returns 1 if the vertices are oriented as their ascending order is, and -1 if they're oriented
 // the other way. Returns 0 if a vertex is repeated, since such a cell is its own reverse.
 pub fn orientation(vertices: [Int]) -> Int {
+  claim result == parity(vertices)
+
   var sign = 1
   for at, vertex in vertices {
-    for earlier in vertices[..at] {
-      if earlier == vertex { return 0 }
-      if earlier > vertex { sign = -sign }
-    }
+    invariant sign == parity(vertices[..at])
+
+    sign *= sign_after(vertices[..at], vertex)
+  }
+
+  sign
+}
+
+// The sign changes once for each earlier vertex that this one would have to move past.
+fn sign_after(earlier: [Int], vertex: Int) -> Int {
+  claim result == passing(earlier, vertex)
+
+  var sign = 1
+  for at, other in earlier {
+    invariant sign == passing(earlier[..at], vertex)
+
+    sign *= if other < vertex { 1 } else if other > vertex { -1 } else { 0 }
   }
 
   sign

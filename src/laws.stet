@@ -1,6 +1,8 @@
 // Laws about several calls, each as a function that makes them. Nothing imports this module. It's
 // only here for its proofs, which are for vertices of type Int and of type Text.
 import ./chain { Chain }
+import ./fraction { Fraction }
+import ./parity { swap_flips, swapped }
 import ./sums
 
 // The boundary of a boundary is exactly zero.
@@ -13,6 +15,37 @@ fn boundary_of_boundary<V: Key + Copy + Owned>(chain: Chain<V>) -> Chain<V> {
   twice
 }
 
-pub fn boundary_of_numbers(chain: Chain<Int>) -> Chain<Int> { boundary_of_boundary(chain) }
+// Swapping any two of a cell's vertices flips the sign of its weight, in every chain.
+fn weights_around_swap<V: Key + Copy + Owned>(
+  chain: Chain<V>,
+  cell: [V],
+  i: Int,
+  j: Int,
+) -> (Fraction, Fraction) {
+  require 0 <= i < j < cell.size
+  claim result.1.top() == -result.0.top() and result.1.bottom() == result.0.bottom()
 
-pub fn boundary_of_names(chain: Chain<Text>) -> Chain<Text> { boundary_of_boundary(chain) }
+  var reversed = copy cell
+  reversed.swap(i, j)
+  weights = (chain.weight(cell), chain.weight(reversed))
+  proof if chain.numbering.find(cell) is some(before)
+      and chain.numbering.find(reversed) is some(after) {
+    prove after == swapped(before, i, j)
+    swap_flips(before, i, j)
+    prove is_permutation(after, before)
+    prove after.sorted() == before.sorted()
+  }
+
+  weights
+}
+
+// A generic function is proved for the types that it's called with.
+pub fn laws_for_numbers(chain: Chain<Int>, cell: [Int], i: Int, j: Int) {
+  _ = boundary_of_boundary(chain)
+  if 0 <= i < j < cell.size { _ = weights_around_swap(chain, cell, i, j) }
+}
+
+pub fn laws_for_names(chain: Chain<Text>, cell: [Text], i: Int, j: Int) {
+  _ = boundary_of_boundary(chain)
+  if 0 <= i < j < cell.size { _ = weights_around_swap(chain, cell, i, j) }
+}

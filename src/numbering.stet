@@ -8,11 +8,13 @@ pub fn Numbering.new() -> Numbering<V> { Numbering { vertices: Frozen.of(Set<V>(
 
 pub fn Numbering.count(self) -> Int { @vertices.size }
 
+pub fn Numbering.number_of(self, vertex: V) -> Int? { @vertices.position(vertex) }
+
 // Returns the vertices' numbers, and gives one to each vertex that's new.
 pub fn Numbering.assign(edit self, vertices: [V]) -> List<Int> {
   var numbers = List<Int>()
   for vertex in vertices {
-    number = @vertices.position(vertex) else {
+    number = @number_of(vertex) else {
       _ = @vertices.edit_value(known => known.add(vertex))
       @vertices.size - 1
     }
@@ -25,8 +27,14 @@ pub fn Numbering.assign(edit self, vertices: [V]) -> List<Int> {
 
 // Returns the vertices' numbers, or none if any of them is new.
 pub fn Numbering.find(self, vertices: [V]) -> List<Int>? {
+  claim (result is none) == any vertex in vertices { @number_of(vertex) is none }
+  claim if result is some(numbers) {
+    numbers.size == vertices.size
+      and every at, vertex in vertices { @number_of(vertex) == numbers[at] }
+  }
+
   var numbers = List<Int>()
-  for vertex in vertices { numbers.push(try @vertices.position(vertex)) }
+  for vertex in vertices { numbers.push(try @number_of(vertex)) }
   numbers
 }
 
