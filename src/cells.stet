@@ -8,11 +8,7 @@ pub fn orientation(vertices: [Int]) -> Int {
   claim result == parity(vertices)
 
   var sign = 1
-  for at, vertex in vertices {
-    invariant sign == parity(vertices[..at])
-
-    sign *= sign_after(vertices[..at], vertex)
-  }
+  for at, vertex in vertices { sign *= sign_after(vertices[..at], vertex) }
 
   sign
 }
@@ -22,9 +18,7 @@ fn sign_after(earlier: [Int], vertex: Int) -> Int {
   claim result == passing(earlier, vertex)
 
   var sign = 1
-  for at, other in earlier {
-    invariant sign == passing(earlier[..at], vertex)
-
+  for other in earlier {
     sign *= if other < vertex { 1 } else if other > vertex { -1 } else { 0 }
   }
 

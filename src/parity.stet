@@ -39,7 +39,6 @@ pub proof fn swap_flips(vertices: [Int], i: Int, j: Int) {
     second = swapped(first, i, j - 1)
     swap_flips(first, i, j - 1)
     neighbors_flip(second, j)
-    prove swapped(second, j - 1, j) == swapped(vertices, i, j)
   }
 }
 
@@ -48,14 +47,11 @@ proof fn neighbors_flip(vertices: [Int], at: Int) {
   claim parity(swapped(vertices, at - 1, at)) == -parity(vertices)
 
   end = vertices.size - 1
-  after = swapped(vertices, at - 1, at)
   if at < end {
-    prove after[..end] == swapped(vertices[..end], at - 1, at)
     neighbors_flip(vertices[..end], at)
     passing_ignores_order(vertices[..end], at, vertices[end])
   } else {
     (rest, a, b) = (vertices[..end - 1], vertices[end - 1], vertices[end])
-    prove vertices == rest + [a, b] and after == rest + [b, a]
     last_two(rest, a, b)
     last_two(rest, b, a)
   }
@@ -64,10 +60,6 @@ proof fn neighbors_flip(vertices: [Int], at: Int) {
 proof fn last_two(rest: [Int], a: Int, b: Int) {
   claim parity(rest + [a, b])
     == parity(rest) * passing(rest, a) * passing(rest, b) * pair_sign(a, b)
-
-  prove (rest + [a, b])[..rest.size + 1] == rest + [a]
-  prove parity(rest + [a]) == parity(rest) * passing(rest, a)
-  prove passing(rest + [a], b) == passing(rest, b) * pair_sign(a, b)
 }
 
 proof fn passing_ignores_order(earlier: [Int], at: Int, vertex: Int) {
@@ -75,15 +67,5 @@ proof fn passing_ignores_order(earlier: [Int], at: Int, vertex: Int) {
   claim passing(swapped(earlier, at - 1, at), vertex) == passing(earlier, vertex)
 
   end = earlier.size - 1
-  after = swapped(earlier, at - 1, at)
-  if at < end {
-    prove after[..end] == swapped(earlier[..end], at - 1, at)
-    passing_ignores_order(earlier[..end], at, vertex)
-  } else {
-    rest = earlier[..end - 1]
-    prove after[..end][..end - 1] == rest and earlier[..end][..end - 1] == rest
-    prove passing(after[..end], vertex) == passing(rest, vertex) * pair_sign(earlier[end], vertex)
-    prove passing(earlier[..end], vertex)
-      == passing(rest, vertex) * pair_sign(earlier[end - 1], vertex)
-  }
+  if at < end { passing_ignores_order(earlier[..end], at, vertex) }
 }

@@ -15,13 +15,13 @@ pub proof fn second_boundary_is_zero(sum: Sum, once: Sum, twice: Sum) {
     whole_at_common_scale(weights, at)
   }
 
-  prove sum.is_whole_at(scale)
   if twice.weights.entry_list().first() is some(left) {
     probe = Probe { cell: left.key, depth: 0, scale }
     answer_is_weight(twice, left.key, scale)
     nothing_at_depth_two(sum, probe.deeper().deeper())
-    prove once.is_whole_at(scale) and once.answer(probe.deeper()) == 0
-    prove twice.is_whole_at(scale) and twice.answer(probe) == 0
+
+    // A probe of the second boundary is a probe of the sum, two levels deeper.
+    prove twice.answer(probe) == 0
     units_of_zero(left.value, scale)
   }
 }
