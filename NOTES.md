@@ -13,3 +13,11 @@
 5. A refusal's measurement totals zero around every available cell, and something other than zero around the loop.
 6. Every loop gets either a patch or a refusal.
 7. Merging vertices and then taking the boundary gives the same as taking the boundary and then merging.
+
+## Other rules
+- A cell that repeats a vertex is zero. Adding it to a chain, giving it a reading or listing it as available does nothing.
+- A lone vertex has no boundary, so a chain of vertices is always closed. If edges can't fill one, because its supplies and demands don't balance in each connected part, the refusal is a `:hole`.
+- A chain may mix cells of different dimensions, and so may a set of available cells.
+- A cell that's listed twice as available, in either orientation, counts once.
+- If several patches fit, `fill` returns any one. It needn't be the smallest, or have whole weights where another does.
+- Terms are listed and printed in no promised order, with each cell turned so that its weight is positive. Only a lone vertex can show a negative weight.

@@ -1,2 +1,69 @@
 # chains
-Signed sums of oriented edges, triangles and higher cells over any vertex type, with boundaries, flows and a test of whether a loop encloses a hole.
+Signed sums of oriented edges, triangles and higher cells over your own vertices, with exact fractions as weights. It takes boundaries, merges vertices, totals measurements, and either fills a loop with a patch or shows that it encloses a hole.
+
+Add it to a program with `stet add DIR local/chains`, where DIR is this folder.
+
+```stet
+import local/chains { CellSet, Chain }
+
+fn main() {
+  // The edge that the two triangles share cancels out.
+  square = Chain<Text>.cell(["a", "b", "c"]).add(Chain<Text>.cell(["a", "c", "d"]))
+  fence = Chain<Text>.ring(["a", "b", "c", "d"])
+  Console.print("{square.boundary() == fence}")  // true
+
+  // One of them isn't enough to fill the fence.
+  match CellSet<Text>.of([["a", "b", "c"]]).fill(fence) {
+    :patch(patch) => Console.print("filled by {patch}")
+    :hole(measurement) => Console.print("a hole: {measurement}")  // a hole: [c, d]
+    :not_closed(_) => Console.print("loose ends at {fence.boundary()}")
+  }
+}
+```
+
+demo/main.stet also repairs a mesh and checks a flow.
+
+## The calls
+A vertex can be of any type that can be a Map's key, such as a number, a text, a record or a variant. A cell is a list of one or more vertices: two make an edge, three a triangle, and four a tetrahedron (not a square). Swapping two of them flips the cell's sign. An empty list panics, as does `Fraction(n, 0)`.
+
+| `Chain<V>` | |
+|-|-|
+| `zero()`, `cell(vertices, weight)`, `path(vertices)`, `ring(vertices)` | Make a chain. A weight is 1 if it's left out. |
+| `add_cell(vertices, weight)`, `add_chain(other)` | Add to it in place, which is the fast way to build a large one. |
+| `add(other)`, `sub(other)`, `neg()`, `scale(factor)` | Return a new chain. |
+| `boundary()`, `is_closed()` | An edge's boundary is its end minus its start, so a flow's is what each vertex gains. |
+| `map_vertices(image)` | Merges or renames vertices. Cells that collapse are dropped. |
+| `weight(vertices)`, `terms()`, `size()`, `is_zero()`, `==` | Read it. |
+
+| `Measurement<V>` | |
+|-|-|
+| `zero()`, `of(chain)`, `set(vertices, reading)` | Give cells readings. Any other cell reads zero. |
+| `total(chain)`, `total_around(vertices)` | Add up weight times reading, along a chain or one cell's boundary. |
+| `reading(vertices)`, `terms()` | Read it. |
+
+| `CellSet<V>` | |
+|-|-|
+| `of(cells)`, `has(vertices)` | The available cells. `of` does the elimination, so keep the set to fill several borders. |
+| `fill(border)` | Returns `:patch(chain)`, or refuses with `:hole(measurement)` or `:not_closed(measurement)`. Triangles fill loops, tetrahedra fill surfaces, and edges fill supplies and demands with a flow. |
+
+A refusal's measurement totals zero around every available cell, but not along the border. It would total zero along any patch's boundary, so no patch can exist.
+
+A `Fraction` is made by `Fraction(3)`, `Fraction(3, 4)`, `from_float` or `from_big`. It has `add`, `sub`, `mul`, `div`, `neg`, `compare`, `sign`, `is_zero`, `is_whole`, `numerator`, `denominator` and `to_float`.
+
+## Speed
+On shuffled meshes, grids and sensor networks of a million cells, `CellSet.of` took 3 to 9 seconds and about 1 GB, and `fill` took under 3 seconds. Random triangles with no geometry can be far slower, since the matrix fills in and its fractions grow: 5,000 took 3 seconds, and 8,450 took 33. To time these, build bench/main.stet and run it with arguments such as `torus 708`.
+
+## What's proved, checked and tested
+**Proved,** for calls that return, with vertices of type Int and Text:
+- The boundary of a boundary is exactly zero, and each face's weight in a boundary is the signed total of the cells that it borders.
+- Swapping two of a cell's vertices flips the sign of the weight that a chain reports for it.
+- Adding, subtracting, multiplying and dividing fractions gives the exact answer, at any size.
+
+**Checked on every call** of `fill`, which panics rather than return a wrong answer:
+- A patch has exactly the requested border as its boundary, and uses only available cells.
+- A refusal's measurement totals zero around every available cell, and something else along the border.
+
+**Only tested:**
+- Building, adding, scaling, comparing and merging chains, and totaling measurements, against a slow model. That includes that merging keeps boundaries. The checks in `fill` rely on comparing and totaling.
+- That a `CellSet` holds the cells that it was given, and that `fill` always reaches an answer that passes its checks.
+- That fractions are in lowest terms, which `==` relies on, and their conversions from and to floats.
