@@ -55,7 +55,7 @@ On shuffled meshes, grids and sensor networks of a million cells, `CellSet.of` t
 
 ## What's proved, checked and tested
 **Proved,** for calls that return, with vertices of type Int and Text:
-- The boundary of a boundary is exactly zero, and each face's weight in a boundary is the signed total of the cells that it borders.
+- The boundary of a boundary is exactly zero, and the weight that a boundary stores for each face is the signed total of the cells that it borders.
 - Swapping two of a cell's vertices flips the sign of the weight that a chain reports for it.
 - Adding, subtracting, multiplying and dividing fractions gives the exact answer, at any size.
 
@@ -64,6 +64,6 @@ On shuffled meshes, grids and sensor networks of a million cells, `CellSet.of` t
 - A refusal's measurement totals zero around every available cell, and something else along the border.
 
 **Only tested:**
-- Building, adding, scaling, comparing and merging chains, and totaling measurements, against a slow model. That includes that merging keeps boundaries. The checks in `fill` rely on comparing and totaling.
+- Building, reading, adding, scaling, comparing and merging chains, and totaling measurements, mostly against a slow model. That includes that `weight` and `terms` report what's stored, and that merging keeps boundaries. The checks in `fill` rely on reading, comparing and totaling.
 - That a `CellSet` holds the cells that it was given, and that `fill` always reaches an answer that passes its checks.
 - That fractions are in lowest terms, which `==` relies on, and their conversions from and to floats.
