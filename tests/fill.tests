@@ -1,5 +1,5 @@
 import chains { CellSet, Chain, Fraction, Measurement }
-import ./model { Cell, Terms, Vertex, chain_of, model_of }
+import ./model { Cell, Terms, Vertex, chain_of, model_around, model_of }
 
 type Numbered = Chain<Int>
 
@@ -84,19 +84,26 @@ test "every border gets a patch or a measurement that rules one out" (
 ) {
   border = if is_closed { chain_of(terms).boundary() } else { chain_of(terms) }
   available = listed.map(cell => copy cell[..])
-  match CellSet.of(available).fill(border) {
-    :patch(patch) => {
-      expect patch.boundary() == border
-      for term in patch.terms() {
-        expect available.any(
-          cell => cell.size == term.cell.size and Set.of(cell) == Set.of(term.cell)
-        )
-      }
-    }
+  model = if is_closed { model_of(terms).boundary() } else { model_of(terms) }
+  filling = CellSet.of(available).fill(border)
+  expect model.accepts(filling, available)
+
+  // A caller who checks the answer with the package's own calls has to agree.
+  match filling {
+    :patch(patch) => expect patch.boundary() == border
     :hole(measurement) => expect border.is_closed() and rules_out(measurement, available, border)
     :not_closed(measurement) =>
       expect not border.is_closed() and rules_out(measurement, available, border)
   }
+}
+
+test "the model refuses wrong answers" {
+  (border, edge) = (model_around<Int>([0, 1, 2]), Measurement.of(Numbered.cell([0, 1])))
+  expect not border.accepts(:patch(Numbered.cell([1, 0, 2])), [[0, 1, 2]])
+  expect not border.accepts(:patch(Numbered.cell([0, 1, 2])), [[0, 1, 3]])
+  expect not border.accepts(:hole(edge), [[0, 1, 3]])
+  expect not border.accepts(:hole(Measurement.zero()), [])
+  expect not border.accepts(:not_closed(edge), []) and border.accepts(:hole(edge), [])
 }
 
 fn rules_out(
