@@ -109,6 +109,8 @@ pub fn Fraction.is_zero(self) -> Bool {
 }
 
 pub fn Fraction.is_whole(self) -> Bool {
+  claim result == (@bottom() == 1)
+
   match @form {
     :small(_, denominator) => denominator == 1
     :large(large) => large.denominator.to_int() == 1
@@ -175,7 +177,13 @@ pub fn Fraction.div(self, divisor: Fraction) -> Fraction? {
 }
 
 // Returns -1, 0 or 1, as this is less than, equal to or greater than `other`.
-pub fn Fraction.compare(self, other: Fraction) -> Int { @sub(other).sign() }
+pub fn Fraction.compare(self, other: Fraction) -> Int {
+  spec difference = @top() * other.bottom() - other.top() * @bottom()
+
+  claim result == if difference < 0 { -1 } else if difference == 0 { 0 } else { 1 }
+
+  @sub(other).sign()
+}
 
 fn reduce(numerator: i128, denominator: i128) -> Fraction {
   require denominator != 0

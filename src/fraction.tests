@@ -25,6 +25,34 @@ test "a number grows past an Int, and comes back to the same form" {
   expect Fraction(Int.min_value(), Int.min_value()) == Fraction(1)
 }
 
+test "a large fraction prints with its denominator" {
+  square = Fraction(Int.max_value()).mul(Fraction(Int.max_value()))
+  half = square.mul(Fraction(-1, 2))
+  tiny = Fraction(1).div(square) else panic("it isn't zero")
+  expect not half.is_whole() and "{half}" == "-85070591730234615847396907784232501249/2"
+  expect not tiny.is_whole() and "{tiny}" == "1/85070591730234615847396907784232501249"
+}
+
+// Euclid's algorithm, to check the library's faster one, which isn't proved.
+fn share_no_factor(a: Integer, b: Integer) -> Bool {
+  division = a.div_rem_truncated(b) else return a.abs().to_int() == 1
+  share_no_factor(b, division.remainder)
+}
+
+test "every answer is in lowest terms, and is small if it can be" (x: Ratio, y: Ratio, z: Ratio) {
+  (a, b) = (x.fraction().mul(y.fraction()), z.fraction().mul(y.fraction()))
+  for answer in [a, a.neg(), a.add(b), a.sub(b), a.mul(b), a.div(b) else b] {
+    expect share_no_factor(answer.numerator(), answer.denominator())
+    fits = [answer.numerator().abs(), answer.denominator()].all(part => part.to_int() is not none)
+    expect (answer.form is :small(_, _)) == fits
+  }
+}
+
+test "a large common factor is taken out" (x: Ratio, factor: NonZero) {
+  common = Integer.from_int(factor).shl(70)
+  expect Fraction.from_big(common.mul_int(x.top), common.mul_int(x.bottom)) == x.fraction()
+}
+
 test "equal numbers are equal however they were reached" (x: Ratio, y: Ratio, z: Ratio) {
   (a, b, c) = (x.fraction(), y.fraction(), z.fraction())
   expect a.add(b).sub(b) == a
