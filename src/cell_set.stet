@@ -1,10 +1,11 @@
 // The cells that are available for a patch, and the search for one.
-import ./cells
+import ./cells { is_below }
 import ./chain { Chain }
 import ./fraction { Fraction }
 import ./matrix { Column }
 import ./measurement { Measurement }
 import ./numbering { Numbering }
+import ./parity { is_ascending }
 import ./solver { Solver }
 import ./sums { Sum }
 
@@ -15,6 +16,8 @@ pub type CellSet<V: Key + Copy + Owned> {
   faces: Set<List<Int>>,
   solver: Solver,
 }
+  claim every cell in @cells { is_ascending(cell) and is_below(cell, @numbering.count()) }
+  claim every face in @faces { is_below(face, @numbering.count()) }
 
 // `patch` has available cells whose boundary is exactly the border. The other two are refusals,
 // whose measurement totals zero around every available cell but not along the border. `hole` is
@@ -34,7 +37,7 @@ pub fn CellSet.of(available: [List<V>]) -> CellSet<V> {
   var numbering = Numbering<V>.new(), ascending = Set<List<Int>>()
   for vertices in available {
     numbers = numbering.assign(vertices)
-    if cells.orientation(numbers) != 0 { ascending.put(numbers.sorted()) }
+    if cells.orientation(numbers) != 0 { ascending.put(cells.ascending(numbers)) }
   }
 
   var faces = Set<List<Int>>(), columns = List<Column>()
@@ -46,6 +49,12 @@ pub fn CellSet.of(available: [List<V>]) -> CellSet<V> {
 
 // Adds the cell's faces to `faces`, and returns their signs by their positions there.
 fn boundary_column(cell: [Int], edit faces: Set<List<Int>>) -> Column {
+  claim every limit: Int {
+    if is_below(cell, limit) and every face in old faces { is_below(face, limit) } {
+      every face in faces { is_below(face, limit) }
+    }
+  }
+
   var column = Column()
   for opposite in 0..cells.face_count(cell) {
     face = cells.face(cell, opposite)
@@ -118,6 +127,8 @@ fn CellSet.find_face(self, vertices: [V]) -> (Int, Int)? {
 }
 
 fn CellSet.chain_on(self, basis: Set<List<Int>>, weights: [Fraction]) -> Chain<V> {
+  proved require every cell in basis { is_below(cell, @numbering.count()) }
+
   var sum = Sum.zero()
   for at, weight in weights {
     if not weight.is_zero() { sum.add_cell(basis.key_at(at), weight) }

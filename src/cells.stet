@@ -1,11 +1,12 @@
 // A cell is a list of vertex numbers. Its orders fall into two orientations, and swapping any two
 // vertices goes from one to the other. The order that's stored is the ascending one.
-import ./parity { parity, passing }
+import ./parity { has_no_repeats, is_ascending, parity, passing, zero_means_repeat }
 
 // Returns 1 if the vertices are oriented as their ascending order is, and -1 if they're oriented
 // the other way. Returns 0 if a vertex is repeated, since such a cell is its own reverse.
 pub fn orientation(vertices: [Int]) -> Int {
   claim result == parity(vertices)
+  claim (result != 0) == has_no_repeats(vertices) by { zero_means_repeat(vertices) }
 
   var sign = 1
   for at, vertex in vertices { sign *= sign_after(vertices[..at], vertex) }
@@ -25,9 +26,18 @@ fn sign_after(earlier: [Int], vertex: Int) -> Int {
   sign
 }
 
+// The order that a cell is stored in.
+pub fn ascending(vertices: [Int]) -> List<Int> {
+  claim is_permutation(result, vertices)
+  claim is_ascending(result) == has_no_repeats(vertices)
+
+  vertices.sorted()
+}
+
 // The face that's opposite one of a cell's vertices. It's in ascending order if the cell is.
 pub fn face<V: Copy>(cell: [V], opposite: Int) -> List<V> {
   require 0 <= opposite < cell.size
+  claim identical(result, cell.without(opposite))
 
   var face = copy cell
   _ = face.remove(opposite)
@@ -42,4 +52,9 @@ pub fn face_count<V>(cell: [V]) -> Int {
 // The sign that a face has in its cell's boundary.
 pub fn face_sign(opposite: Int) -> Int {
   if opposite % 2 == 0 { 1 } else { -1 }
+}
+
+// Whether a numbering of `limit` vertices has given out all of these numbers.
+pub spec fn is_below(cell: [Int], limit: Int) -> Bool {
+  every number in cell { 0 <= number < limit }
 }

@@ -7,6 +7,8 @@ pub type Chain<V: Key + Copy + Owned> {
   internal readonly numbering: Numbering<V>,
   internal readonly sum: Sum,
 }
+  // Every number in the sum is one that the numbering gave out.
+  claim @sum.is_below(@numbering.count())
 
 // One cell of a chain, and its weight there.
 pub data Term<V> { cell: List<V>, weight: Fraction }
@@ -170,7 +172,8 @@ internal fn Chain.dot(self, other: Chain<V>) -> Fraction {
   total
 }
 
-// The sum's vertices have to be numbers that `numbering` gave out.
 internal fn Chain.from_sum(take numbering: Numbering<V>, take sum: Sum) -> Chain<V> {
+  proved require sum.is_below(numbering.count())
+
   Chain { numbering, sum }
 }

@@ -1,5 +1,6 @@
 // Numbers vertices in the order that they're first seen. Cells are oriented by these numbers, so a
 // type of vertex needs no order of its own, and can be a variant.
+import ./cells { is_below }
 
 // Copies share the table until one of them meets a new vertex.
 pub type Numbering<V: Key + Copy + Owned> { vertices: Frozen<Set<V>> }
@@ -12,6 +13,9 @@ pub fn Numbering.number_of(self, vertex: V) -> Int? { @vertices.position(vertex)
 
 // Returns the vertices' numbers, and gives one to each vertex that's new.
 pub fn Numbering.assign(edit self, vertices: [V]) -> List<Int> {
+  claim (old self).known().is_prefix_of(@known())
+  claim is_below(result, @count()) and @named(result) == vertices
+
   var numbers = List<Int>()
   for vertex in vertices {
     number = @number_of(vertex) else {
@@ -43,4 +47,11 @@ pub fn Numbering.vertex(self, number: Int) -> read V { @vertices.key_at(number) 
 
 pub fn Numbering.vertices_of(self, numbers: [Int]) -> List<V> {
   numbers.map(number => @vertex(number))
+}
+
+// The vertices in the order of their numbers.
+pub spec fn Numbering.known(self) -> [V] { @vertices.keys() }
+
+pub spec fn Numbering.named(self, numbers: [Int]) -> [V] {
+  if is_below(numbers, @known().size) { numbers.map(number => @known()[number]) } else { [] }
 }

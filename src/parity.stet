@@ -12,6 +12,7 @@ pub spec fn parity(vertices: [Int]) -> Int {
 // The product for the pairs that end in one vertex.
 pub spec fn passing(earlier: [Int], vertex: Int) -> Int {
   claim -1 <= result <= 1
+  claim (result == 0) == earlier.has(vertex)
 
   last = earlier.last() else return 1
   passing(earlier[..earlier.size - 1], vertex) * pair_sign(last, vertex)
@@ -68,4 +69,20 @@ proof fn passing_ignores_order(earlier: [Int], at: Int, vertex: Int) {
 
   end = earlier.size - 1
   if at < end { passing_ignores_order(earlier[..end], at, vertex) }
+}
+
+pub spec fn is_ascending(vertices: [Int]) -> Bool {
+  every j in 0..vertices.size {
+    every i in 0..j { vertices[i] < vertices[j] }
+  }
+}
+
+pub spec fn has_no_repeats<V: Exact>(vertices: [V]) -> Bool {
+  vertices.all_distinct(vertex => vertex)
+}
+
+pub proof fn zero_means_repeat(vertices: [Int]) {
+  claim (parity(vertices) != 0) == has_no_repeats(vertices)
+
+  if vertices.size > 0 { zero_means_repeat(vertices[..vertices.size - 1]) }
 }

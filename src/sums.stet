@@ -2,18 +2,20 @@
 // the same for every type of vertex.
 part sum_lemmas
 
-import ./cells
+import ./cells { is_below }
 import ./fraction { Fraction }
 import ./incidence { incidence, over_faces }
+import ./parity { is_ascending }
 import ./units { is_whole_at, units, units_of_signed, units_of_sum, units_of_zero }
 
-// Each cell's vertices are in ascending order.
 pub type Sum {
   pub readonly weights: Map<List<Int>, Fraction>,
   widest: Size,  // No cell has more vertices than this.
 }
   // A cell that cancels out is gone.
   claim every _, weight in @weights { weight.top() != 0 }
+  // A cell has one key, whatever order its vertices came in, and none repeats a vertex.
+  claim every cell, _ in @weights { is_ascending(cell) }
 
 pub fn Sum.zero() -> Sum { Sum { weights: Map(), widest: 0 } }
 
@@ -34,11 +36,22 @@ pub fn Sum.weight(self, vertices: [Int]) -> Fraction {
 
 // Adds a cell whose vertices are in any order.
 pub fn Sum.add_cell(edit self, vertices: [Int], weight: Fraction) {
+  claim every limit: Int {
+    if (old self).is_below(limit) and is_below(vertices, limit) { @is_below(limit) }
+  }
+
   sign = cells.orientation(vertices)
-  if sign != 0 { @add_ascending(vertices.sorted(), weight.times_sign(sign)) }
+  if sign != 0 {
+    @add_ascending(cells.ascending(vertices), weight.times_sign(sign))
+  }
 }
 
 fn Sum.add_ascending(edit self, take cell: List<Int>, weight: Fraction) {
+  proved require is_ascending(cell)
+  claim every limit: Int {
+    if (old self).is_below(limit) and is_below(cell, limit) { @is_below(limit) }
+  }
+
   claim every probe: Probe {
     if (old self).is_whole_at(probe.scale) and is_whole_at(weight, probe.scale) {
       @is_whole_at(probe.scale)
@@ -63,6 +76,10 @@ fn Sum.add_ascending(edit self, take cell: List<Int>, weight: Fraction) {
 }
 
 pub fn Sum.scale(self, factor: Fraction) -> Sum {
+  claim every limit: Int {
+    if @is_below(limit) { result.is_below(limit) }
+  }
+
   var scaled = Sum.zero()
   for cell, weight in @weights { scaled.add_ascending(copy cell, weight.mul(factor)) }
   scaled
@@ -70,6 +87,9 @@ pub fn Sum.scale(self, factor: Fraction) -> Sum {
 
 pub fn Sum.boundary(self) -> Sum {
   claim result.is_boundary_of(self)
+  claim every limit: Int {
+    if @is_below(limit) { result.is_below(limit) }
+  }
 
   var boundary = Sum.zero()
   for at in 0..@weights.size {
@@ -88,6 +108,11 @@ pub fn Sum.boundary(self) -> Sum {
 }
 
 fn Sum.add_faces(edit self, cell: [Int], weight: Fraction) {
+  proved require is_ascending(cell)
+  claim every limit: Int {
+    if (old self).is_below(limit) and is_below(cell, limit) { @is_below(limit) }
+  }
+
   claim every probe: Probe {
     if probe.depth >= 0
         and (old self).is_whole_at(probe.scale)
@@ -121,6 +146,10 @@ fn Sum.add_faces(edit self, cell: [Int], weight: Fraction) {
 }
 
 // The claims above are written in terms of these definitions.
+
+pub spec fn Sum.is_below(self, limit: Int) -> Bool {
+  every cell, _ in @weights { is_below(cell, limit) }
+}
 
 // A question about a sum: what weight does `cell` have after `depth` boundaries are taken, in units
 // of 1/scale?
