@@ -173,3 +173,30 @@ pub proof fn sign_is_symmetric<V: Key>(cell: [V], other: [V]) {
     repeat_is_zero<V>(each => sign_between(each, other), cell)
   }
 }
+
+// Of all ascending cells, only `key` has the same vertices as `cell`.
+pub proof fn sign_from_ascending(stored: [Int], cell: [Int], key: [Int]) {
+  require is_ascending(stored), is_permutation(key, cell), parity(cell) == 0 or is_ascending(key)
+  claim sign_between(stored, cell) == if stored == key { parity(cell) } else { 0 }
+  claim parity(stored) == 1
+
+  sign_is_symmetric(stored, cell)
+  ascending_is_even(stored)
+  if is_permutation(stored, cell) {
+    parity_alternates()
+    reordering<Int>(each => parity(each), cell, stored)
+    if parity(cell) != 0 { permutation_sorted(stored, key, (a, b) => a < b) }
+  }
+}
+
+proof fn parity_alternates() {
+  claim is_alternating<Int>(each => parity(each))
+
+  prove every cell: AnyCell<Int> {
+    every at in 1..cell.vertices.size {
+      parity(swapped(cell.vertices, at - 1, at)) == -parity(cell.vertices)
+    }
+  } by {
+    swap_flips(cell.vertices, at - 1, at)
+  }
+}

@@ -2,7 +2,9 @@
 // the same for every type of vertex.
 part sum_lemmas
 
+import ./alternating { sign_between }
 import ./cells { is_below }
+import ./formal_sums { Piece }
 import ./fraction { Fraction }
 import ./incidence { incidence, over_faces }
 import ./parity { is_ascending }
@@ -52,7 +54,7 @@ fn Sum.add_ascending(edit self, take cell: List<Int>, weight: Fraction) {
     if (old self).is_below(limit) and is_below(cell, limit) { @is_below(limit) }
   }
 
-  claim every probe: Probe {
+  claim every probe: Probe<Int> {
     if (old self).is_whole_at(probe.scale) and is_whole_at(weight, probe.scale) {
       @is_whole_at(probe.scale)
         and @answer(probe) == (old self).answer(probe) + probe.share(old cell, weight)
@@ -61,7 +63,7 @@ fn Sum.add_ascending(edit self, take cell: List<Int>, weight: Fraction) {
 
   @widest = max(@widest, cell.size)
   total = if @weights.get(cell) is some(held) { held.add(weight) } else { weight }
-  prove every probe: Probe {
+  prove every probe: Probe<Int> {
     if @is_whole_at(probe.scale) and is_whole_at(weight, probe.scale) {
       is_whole_at(total, probe.scale)
         and units(total, probe.scale) == @units_on(cell, probe.scale) + units(weight, probe.scale)
@@ -93,10 +95,10 @@ pub fn Sum.boundary(self) -> Sum {
 
   var boundary = Sum.zero()
   for at in 0..@weights.size {
-    invariant every probe: Probe {
-      if probe.depth >= 0 and @is_whole_at(probe.scale) {
+    invariant every probe: Probe<Int> {
+      if @is_whole_at(probe.scale) {
         done =
-          @weights.entry_list()[..at].sum(entry => probe.deeper().share(entry.key, entry.value))
+          @weights.entry_list()[..at].sum(entry => probe.boundary_share(entry.key, entry.value))
         boundary.is_whole_at(probe.scale) and boundary.answer(probe) == done
       }
     }
@@ -113,26 +115,25 @@ fn Sum.add_faces(edit self, cell: [Int], weight: Fraction) {
     if (old self).is_below(limit) and is_below(cell, limit) { @is_below(limit) }
   }
 
-  claim every probe: Probe {
-    if probe.depth >= 0
-        and (old self).is_whole_at(probe.scale)
-        and is_whole_at(weight, probe.scale) {
+  claim every probe: Probe<Int> {
+    if (old self).is_whole_at(probe.scale) and is_whole_at(weight, probe.scale) {
       @is_whole_at(probe.scale)
-        and @answer(probe) == (old self).answer(probe) + probe.deeper().share(cell, weight)
+        and @answer(probe) == (old self).answer(probe) + probe.boundary_share(cell, weight)
     }
   }
 
   for opposite in 0..cells.face_count(cell) {
-    invariant every probe: Probe {
+    invariant every probe: Probe<Int> {
       if (old self).is_whole_at(probe.scale) and is_whole_at(weight, probe.scale) {
-        added = units(weight, probe.scale) * over_faces(cell, opposite, probe.cell, probe.depth)
+        added = units(weight, probe.scale)
+          * over_faces(cell, opposite, each => sign_between(each, probe.cell))
         @is_whole_at(probe.scale) and @answer(probe) == (old self).answer(probe) + added
       }
     }
 
     sign = cells.face_sign(opposite)
     signed = weight.times_sign(sign)
-    prove every probe: Probe {
+    prove every probe: Probe<Int> {
       if is_whole_at(weight, probe.scale) {
         is_whole_at(signed, probe.scale)
           and units(signed, probe.scale) == sign * units(weight, probe.scale)
@@ -151,22 +152,28 @@ pub spec fn Sum.is_below(self, limit: Int) -> Bool {
   every cell, _ in @weights { is_below(cell, limit) }
 }
 
-// A question about a sum: what weight does `cell` have after `depth` boundaries are taken, in units
-// of 1/scale?
-spec data Probe { cell: List<Int>, depth: Int, scale: Int }
-
-spec fn Probe.deeper(self) -> Probe { Probe { ..self, depth: @depth + 1 } }
+// A question about a sum: what weight does `cell` have in this orientation, in units of 1/scale?
+pub spec data Probe<V: Key> { cell: List<V>, scale: Int }
 
 // What one weighted cell adds to the answer.
-spec fn Probe.share(self, cell: [Int], weight: Fraction) -> Int {
-  units(weight, @scale) * incidence(cell, @cell, @depth)
+pub spec fn Probe.share(self, cell: [V], weight: Fraction) -> Int {
+  units(weight, @scale) * sign_between(cell, @cell)
 }
 
-spec fn Sum.answer(self, probe: Probe) -> Int {
+// What its boundary adds.
+spec fn Probe.boundary_share(self, cell: [V], weight: Fraction) -> Int {
+  units(weight, @scale) * incidence(cell, @cell)
+}
+
+pub spec fn Sum.answer(self, probe: Probe<Int>) -> Int {
   @weights.entry_list().sum(entry => probe.share(entry.key, entry.value))
 }
 
-spec fn Sum.is_whole_at(self, scale: Int) -> Bool {
+pub spec fn Sum.boundary_answer(self, probe: Probe<Int>) -> Int {
+  @weights.entry_list().sum(entry => probe.boundary_share(entry.key, entry.value))
+}
+
+pub spec fn Sum.is_whole_at(self, scale: Int) -> Bool {
   scale > 0 and every _, weight in @weights { is_whole_at(weight, scale) }
 }
 
@@ -174,11 +181,11 @@ spec fn Sum.units_on(self, cell: List<Int>, scale: Int) -> Int {
   if @weights.get(cell) is some(weight) { units(weight, scale) } else { 0 }
 }
 
-// At depth 0, this says that each face's weight is the signed total of the cells that it borders.
+// Each face's weight is the signed total of the cells that it borders.
 pub spec fn Sum.is_boundary_of(self, whole: Sum) -> Bool {
-  every probe: Probe {
-    if probe.depth >= 0 and whole.is_whole_at(probe.scale) {
-      @is_whole_at(probe.scale) and @answer(probe) == whole.answer(probe.deeper())
+  every probe: Probe<Int> {
+    if whole.is_whole_at(probe.scale) {
+      @is_whole_at(probe.scale) and @answer(probe) == whole.boundary_answer(probe)
     }
   }
 }
