@@ -189,6 +189,17 @@ pub proof fn sign_from_ascending(stored: [Int], cell: [Int], key: [Int]) {
   }
 }
 
+pub proof fn sign_after_sorting(cell: [Int], key: [Int], other: [Int]) {
+  require is_permutation(key, cell), parity(cell) == 0 or is_ascending(key)
+  claim sign_between(cell, other) == parity(cell) * sign_between(key, other)
+
+  sign_alternates(other)
+  reordering<Int>(each => sign_between(each, other), cell, key)
+  sign_is_symmetric(cell, key)
+  zero_means_repeat(cell)
+  if parity(cell) != 0 { sign_from_ascending(key, cell, key) }
+}
+
 proof fn parity_alternates() {
   claim is_alternating<Int>(each => parity(each))
 

@@ -2,13 +2,15 @@
 // the same for every type of vertex.
 part sum_lemmas
 
-import ./alternating { sign_between }
+import ./alternating { sign_after_sorting, sign_between }
 import ./cells { is_below }
 import ./formal_sums { Piece }
 import ./fraction { Fraction }
 import ./incidence { incidence, over_faces }
 import ./parity { is_ascending }
-import ./units { is_whole_at, units, units_of_signed, units_of_sum, units_of_zero }
+import ./units {
+  has_units, is_whole_at, units, units_of_scaled, units_of_signed, units_of_sum, units_of_zero,
+}
 
 pub type Sum {
   pub readonly weights: Map<List<Int>, Fraction>,
@@ -28,12 +30,33 @@ pub fn Sum.vertex_bound(self) -> Int { @weights.size * @widest }
 
 // The weight of a cell, in the orientation that its vertices are given in.
 pub fn Sum.weight(self, vertices: [Int]) -> Fraction {
-  sign = cells.orientation(vertices)
-  if sign != 0 and @weights.get(vertices.sorted()) is some(stored) {
+  claim every probe: Probe<Int> {
+    if probe.cell == vertices and @is_whole_at(probe.scale) {
+      has_units(result, probe.scale, @answer(probe))
+    }
+  }
+
+  (sign, key) = (cells.orientation(vertices), cells.ascending(vertices))
+  weight = if sign != 0 and @weights.get(key) is some(stored) {
     stored.times_sign(sign)
   } else {
     Fraction(0)
   }
+
+  prove every probe: Probe<Int> {
+    if probe.cell == vertices and @is_whole_at(probe.scale) {
+      has_units(weight, probe.scale, @answer(probe))
+    }
+  } by {
+    answer_is_stored(self, probe, key)
+    if sign != 0 and @weights.get(key) is some(stored) {
+      units_of_signed(stored, sign, weight, probe.scale)
+    } else {
+      units_of_zero(weight, probe.scale)
+    }
+  }
+
+  weight
 }
 
 // Adds a cell whose vertices are in any order.
@@ -42,10 +65,31 @@ pub fn Sum.add_cell(edit self, vertices: [Int], weight: Fraction) {
     if (old self).is_below(limit) and is_below(vertices, limit) { @is_below(limit) }
   }
 
-  sign = cells.orientation(vertices)
-  if sign != 0 {
-    @add_ascending(cells.ascending(vertices), weight.times_sign(sign))
+  claim every probe: Probe<Int> {
+    if (old self).is_whole_at(probe.scale) and is_whole_at(weight, probe.scale) {
+      @is_whole_at(probe.scale)
+        and @answer(probe) == (old self).answer(probe) + probe.share(vertices, weight)
+    }
   }
+
+  (sign, key) = (cells.orientation(vertices), cells.ascending(vertices))
+  prove every probe: Probe<Int> {
+    sign_between(vertices, probe.cell) == sign * sign_between(key, probe.cell)
+  } by {
+    sign_after_sorting(vertices, key, probe.cell)
+  }
+
+  if sign == 0 { return }
+  signed = weight.times_sign(sign)
+  prove every probe: Probe<Int> {
+    if is_whole_at(weight, probe.scale) {
+      has_units(signed, probe.scale, sign * units(weight, probe.scale))
+    }
+  } by {
+    units_of_signed(weight, sign, signed, probe.scale)
+  }
+
+  @add_ascending(key, signed)
 }
 
 fn Sum.add_ascending(edit self, take cell: List<Int>, weight: Fraction) {
@@ -82,8 +126,36 @@ pub fn Sum.scale(self, factor: Fraction) -> Sum {
     if @is_below(limit) { result.is_below(limit) }
   }
 
+  claim every probe: Probe<Int> {
+    if @is_whole_at(probe.scale) {
+      finer = Probe { ..probe, scale: probe.scale * factor.bottom() }
+      result.is_whole_at(finer.scale) and result.answer(finer) == factor.top() * @answer(probe)
+    }
+  }
+
   var scaled = Sum.zero()
-  for cell, weight in @weights { scaled.add_ascending(copy cell, weight.mul(factor)) }
+  for at in 0..@weights.size {
+    invariant every probe: Probe<Int> {
+      if @is_whole_at(probe.scale) {
+        finer = Probe { ..probe, scale: probe.scale * factor.bottom() }
+        done = @weights.entry_list()[..at].sum(entry => probe.share(entry.key, entry.value))
+        scaled.is_whole_at(finer.scale) and scaled.answer(finer) == factor.top() * done
+      }
+    }
+
+    weight = @weights.value_at(at)
+    product = weight.mul(factor)
+    prove every probe: Probe<Int> {
+      if is_whole_at(weight, probe.scale) {
+        has_units(product, probe.scale * factor.bottom(), factor.top() * units(weight, probe.scale))
+      }
+    } by {
+      units_of_scaled(weight, factor, product, probe.scale)
+    }
+
+    scaled.add_ascending(copy @weights.key_at(at), product)
+  }
+
   scaled
 }
 

@@ -15,6 +15,11 @@ pub spec fn is_whole_at(weight: Fraction, scale: Int) -> Bool {
   weight.equals(units(weight, scale), scale)
 }
 
+// Whether the weight is exactly count / scale.
+pub spec fn has_units(weight: Fraction, scale: Int, count: Int) -> Bool {
+  is_whole_at(weight, scale) and units(weight, scale) == count
+}
+
 proof fn counted(weight: Fraction, scale: Int, count: Int) {
   require weight.equals(count, scale)
   claim is_whole_at(weight, scale) and units(weight, scale) == count
@@ -40,6 +45,14 @@ pub proof fn units_of_signed(weight: Fraction, sign: Int, signed: Fraction, scal
   claim is_whole_at(signed, scale) and units(signed, scale) == sign * units(weight, scale)
 
   counted(signed, scale, sign * units(weight, scale))
+}
+
+pub proof fn units_of_scaled(weight: Fraction, factor: Fraction, product: Fraction, scale: Int) {
+  require is_whole_at(weight, scale)
+  require product.equals(weight.top() * factor.top(), weight.bottom() * factor.bottom())
+  claim has_units(product, scale * factor.bottom(), factor.top() * units(weight, scale))
+
+  counted(product, scale * factor.bottom(), factor.top() * units(weight, scale))
 }
 
 // A scale at which all of the weights are whole.
