@@ -17,7 +17,7 @@ pub spec fn sign_between<V: Key>(cell: [V], other: [V]) -> Int {
   if is_permutation(cell, other) { parity(positions(cell, other)) } else { 0 }
 }
 
-spec fn positions<V: Key>(cell: [V], other: [V]) -> [Int] {
+pub spec fn positions<V: Key>(cell: [V], other: [V]) -> [Int] {
   cell.map(vertex => other.find(vertex) else -1)
 }
 
@@ -209,5 +209,25 @@ proof fn parity_alternates() {
     }
   } by {
     swap_flips(cell.vertices, at - 1, at)
+  }
+}
+
+// Cells compare in the same way after each vertex is replaced with its position in a list.
+pub proof fn renaming_keeps_signs<V: Key>(cell: [V], other: [V], known: [V]) {
+  require known.size <= Int.max_value(), every vertex in cell { known.has(vertex) }
+  claim sign_between(cell, other) == sign_between(positions(cell, known), positions(other, known))
+
+  (numbers, other_numbers) = (positions(cell, known), positions(other, known))
+  permutation_map(cell, other, vertex => known.find(vertex) else -1)
+  if is_permutation(numbers, other_numbers) {
+    prove every number in other_numbers { number >= 0 }
+    if cell.size > 0 {
+      prove numbers.map(number => known.get(number) else cell[0]) == cell
+      prove other_numbers.map(number => known.get(number) else cell[0]) == other
+      permutation_map(numbers, other_numbers, number => known.get(number) else cell[0])
+    }
+
+    prove is_permutation(cell, other)
+    prove positions(numbers, other_numbers) == positions(cell, other)
   }
 }

@@ -1,7 +1,11 @@
 // Weighted sums of oriented cells over the caller's own vertices.
+part chain_lemmas
+
+import ./formal_sums { Piece, weight_in }
 import ./fraction { Fraction }
 import ./numbering { Numbering }
-import ./sums { Sum }
+import ./sums { Probe, Sum }
+import ./units { has_units, is_whole_at, units, units_of_zero }
 
 pub type Chain<V: Key + Copy + Owned> {
   internal readonly numbering: Numbering<V>,
@@ -43,12 +47,23 @@ Chain<V: Key + Copy + Owned + Shown> is Shown {
   }
 }
 
-pub fn Chain.zero() -> Chain<V> { Chain { numbering: Numbering<V>.new(), sum: Sum.zero() } }
+pub fn Chain.zero() -> Chain<V> {
+  claim every probe: Probe<V> {
+    if probe.scale > 0 { result.answers(probe, 0) }
+  }
+
+  Chain { numbering: Numbering<V>.new(), sum: Sum.zero() }
+}
 
 // A single cell: a vertex, an edge from its first vertex to its second, a triangle, a tetrahedron
 // and so on. Swapping two vertices flips its sign, and a cell that repeats a vertex is zero.
 pub fn Chain.cell(vertices: [V], weight: Fraction = Fraction(1)) -> Chain<V> {
   require not vertices.is_empty()
+  claim every probe: Probe<V> {
+    if probe.scale > 0 and is_whole_at(weight, probe.scale) {
+      result.answers(probe, probe.share(vertices, weight))
+    }
+  }
 
   var chain = Chain<V>.zero()
   chain.add_cell(vertices, weight)
@@ -72,42 +87,111 @@ pub fn Chain.ring(vertices: [V]) -> Chain<V> {
 // Adds to the weight of one cell, in place.
 pub fn Chain.add_cell(edit self, vertices: [V], weight: Fraction = Fraction(1)) {
   require not vertices.is_empty()
+  claim @is_one_cell_more(old self, vertices, weight)
 
   @forget_unused_vertices()
-  @sum.add_cell(@numbering.assign(vertices), weight)
+  @number_and_add(vertices, weight)
+}
+
+fn Chain.number_and_add(edit self, vertices: [V], weight: Fraction) {
+  claim @is_one_cell_more(old self, vertices, weight)
+
+  spec before = self
+  numbers = @numbering.assign(vertices)
+  @sum.add_cell(numbers, weight)
+  prove every probe: Probe<V> {
+    if before.is_whole_at(probe.scale) and is_whole_at(weight, probe.scale) {
+      @answers(probe, before.answer(probe) + probe.share(vertices, weight))
+    }
+  } by {
+    answer_by_numbers(before, @numbering, probe)
+    answer_by_numbers(self, @numbering, probe)
+    @numbering.keeps_signs(numbers, probe.cell)
+  }
 }
 
 // Vertices keep their numbers when their cells cancel out. Once most are unused, this numbers the
 // rest again, so that a chain which keeps changing only needs memory for what it holds now.
 fn Chain.forget_unused_vertices(edit self) {
-  if @numbering.count() <= 2 * @sum.vertex_bound() { return }
-  var numbering = Numbering<V>.new(), sum = Sum.zero()
-  for cell, weight in @sum.weights {
-    sum.add_cell(numbering.assign(@numbering.vertices_of(cell)), weight)
+  claim every probe: Probe<V> {
+    if (old self).is_whole_at(probe.scale) { @answers(probe, (old self).answer(probe)) }
   }
 
-  self = Chain { numbering, sum }
+  if @numbering.count() <= 2 * @sum.vertex_bound() { return }
+  var renumbered = Chain<V>.zero()
+  for at in 0..@size() {
+    invariant every probe: Probe<V> {
+      if @is_whole_at(probe.scale) { renumbered.answers(probe, @answer_of_first(at, probe)) }
+    }
+
+    renumbered.number_and_add(@cell_at(at), @weight_at(at))
+  }
+
+  self = renumbered
 }
 
 // Adds another chain in place, in time that depends on that chain's size and not on this one's.
 pub fn Chain.add_chain(edit self, other: Chain<V>) {
-  for cell, weight in other.sum.weights { @add_cell(other.numbering.vertices_of(cell), weight) }
+  claim every probe: Probe<V> {
+    if (old self).is_whole_at(probe.scale) and other.is_whole_at(probe.scale) {
+      @answers(probe, (old self).answer(probe) + other.answer(probe))
+    }
+  }
+
+  for at in 0..other.size() {
+    invariant every probe: Probe<V> {
+      if (old self).is_whole_at(probe.scale) and other.is_whole_at(probe.scale) {
+        @answers(probe, (old self).answer(probe) + other.answer_of_first(at, probe))
+      }
+    }
+
+    @add_cell(other.cell_at(at), other.weight_at(at))
+  }
 }
 
 // Returns the sum. To add up many chains, use `add_chain`, which doesn't copy.
 pub fn Chain.add(self, other: Chain<V>) -> Chain<V> {
+  claim every probe: Probe<V> {
+    if @is_whole_at(probe.scale) and other.is_whole_at(probe.scale) {
+      result.answers(probe, @answer(probe) + other.answer(probe))
+    }
+  }
+
   var total = copy self
   total.add_chain(other)
   total
 }
 
-pub fn Chain.sub(self, other: Chain<V>) -> Chain<V> { @add(other.neg()) }
+pub fn Chain.sub(self, other: Chain<V>) -> Chain<V> {
+  claim every probe: Probe<V> {
+    if @is_whole_at(probe.scale) and other.is_whole_at(probe.scale) {
+      result.answers(probe, @answer(probe) - other.answer(probe))
+    }
+  }
+
+  @add(other.neg())
+}
 
 // Returns the chain with every cell reversed.
-pub fn Chain.neg(self) -> Chain<V> { @scale(Fraction(-1)) }
+pub fn Chain.neg(self) -> Chain<V> {
+  claim every probe: Probe<V> {
+    if @is_whole_at(probe.scale) { result.answers(probe, -@answer(probe)) }
+  }
+
+  @scale(Fraction(-1))
+}
 
 // Returns the chain with every weight multiplied by `factor`.
 pub fn Chain.scale(self, factor: Fraction) -> Chain<V> {
+  claim every probe: Probe<V> {
+    if @is_whole_at(probe.scale) {
+      result.answers(probe.finer(factor.bottom()), factor.top() * @answer(probe))
+    }
+  } by {
+    answer_by_numbers(self, @numbering, probe)
+    answer_by_numbers(result, @numbering, probe.finer(factor.bottom()))
+  }
+
   Chain { numbering: @numbering, sum: @sum.scale(factor) }
 }
 
@@ -137,6 +221,16 @@ pub fn Chain.is_zero(self) -> Bool { @sum.is_zero() }
 
 // The weight of a cell in the orientation given, which is zero if the chain doesn't have the cell.
 pub fn Chain.weight(self, vertices: [V]) -> Fraction {
+  claim every probe: Probe<V> {
+    if probe.cell == vertices and @is_whole_at(probe.scale) {
+      has_units(result, probe.scale, @answer(probe))
+    }
+  } by {
+    answer_by_numbers(self, @numbering, probe)
+    unknown_vertex_has_no_weight(self, probe)
+    units_of_zero(result, probe.scale)
+  }
+
   @sum.weight(@numbering.find(vertices) else return Fraction(0))
 }
 
@@ -176,4 +270,45 @@ internal fn Chain.from_sum(take numbering: Numbering<V>, take sum: Sum) -> Chain
   proved require sum.is_below(numbering.count())
 
   Chain { numbering, sum }
+}
+
+fn Chain.cell_at(self, at: Int) -> List<V> {
+  claim 0 <= at < @size() and identical(result, @numbering.named(@sum.weights.entry_list()[at].key))
+
+  @numbering.vertices_of(@sum.weights.key_at(at))
+}
+
+fn Chain.weight_at(self, at: Int) -> read Fraction { @sum.weights.value_at(at) }
+
+// The claims above are written in terms of these definitions.
+
+// What a chain means: its stored cells over the caller's vertices, in units of 1/scale.
+internal spec fn Chain.pieces(self, scale: Int) -> [Piece<V>] {
+  @sum.weights.entry_list()
+    .map(entry => Piece<V> { cell: @numbering.named(entry.key), count: units(entry.value, scale) })
+}
+
+internal spec fn Chain.is_whole_at(self, scale: Int) -> Bool { @sum.is_whole_at(scale) }
+
+internal spec fn Chain.answer(self, probe: Probe<V>) -> Int {
+  weight_in(@pieces(probe.scale), probe.cell)
+}
+
+spec fn Chain.answer_of_first(self, count: Int, probe: Probe<V>) -> Int {
+  require 0 <= count <= @sum.weights.size
+
+  weight_in(@pieces(probe.scale)[..count], probe.cell)
+}
+
+// Whether the probe's cell has a weight of exactly `count` units.
+internal spec fn Chain.answers(self, probe: Probe<V>, count: Int) -> Bool {
+  @is_whole_at(probe.scale) and @answer(probe) == count
+}
+
+spec fn Chain.is_one_cell_more(self, before: Chain<V>, vertices: [V], weight: Fraction) -> Bool {
+  every probe: Probe<V> {
+    if before.is_whole_at(probe.scale) and is_whole_at(weight, probe.scale) {
+      @answers(probe, before.answer(probe) + probe.share(vertices, weight))
+    }
+  }
 }

@@ -48,6 +48,7 @@ pub spec fn Fraction.equals(self, top: Int, bottom: Int) -> Bool {
 pub fn Fraction.new(numerator: Int, denominator: Int = 1) -> Fraction {
   require denominator != 0
   claim result.equals(numerator, denominator)
+  claim if denominator == 1 and numerator > Int.min_value() { result.bottom() == 1 }
 
   reduce(numerator, denominator)
 }

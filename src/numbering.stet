@@ -1,5 +1,6 @@
 // Numbers vertices in the order that they're first seen. Cells are oriented by these numbers, so a
 // type of vertex needs no order of its own, and can be a variant.
+import ./alternating { positions, renaming_keeps_signs, sign_between }
 import ./cells { is_below }
 
 // Copies share the table until one of them meets a new vertex.
@@ -14,7 +15,7 @@ pub fn Numbering.number_of(self, vertex: V) -> Int? { @vertices.position(vertex)
 // Returns the vertices' numbers, and gives one to each vertex that's new.
 pub fn Numbering.assign(edit self, vertices: [V]) -> List<Int> {
   claim (old self).known().is_prefix_of(@known())
-  claim is_below(result, @count()) and @named(result) == vertices
+  claim is_below(result, @count()) and identical(@named(result), vertices)
 
   var numbers = List<Int>()
   for vertex in vertices {
@@ -37,6 +38,9 @@ pub fn Numbering.find(self, vertices: [V]) -> List<Int>? {
       and every at, vertex in vertices { @number_of(vertex) == numbers[at] }
   }
 
+  claim (result is none) == @numbered(vertices).has(-1)
+  claim if result is some(numbers) { numbers == @numbered(vertices) }
+
   var numbers = List<Int>()
   for vertex in vertices { numbers.push(try @number_of(vertex)) }
   numbers
@@ -46,6 +50,8 @@ pub fn Numbering.find(self, vertices: [V]) -> List<Int>? {
 pub fn Numbering.vertex(self, number: Int) -> read V { @vertices.key_at(number) }
 
 pub fn Numbering.vertices_of(self, numbers: [Int]) -> List<V> {
+  claim identical(result, @named(numbers))
+
   numbers.map(number => @vertex(number))
 }
 
@@ -54,4 +60,21 @@ pub spec fn Numbering.known(self) -> [V] { @vertices.keys() }
 
 pub spec fn Numbering.named(self, numbers: [Int]) -> [V] {
   if is_below(numbers, @known().size) { numbers.map(number => @known()[number]) } else { [] }
+}
+
+// A vertex that's new gets -1, which no stored cell has.
+pub spec fn Numbering.numbered(self, vertices: [V]) -> [Int] {
+  claim every number in result { -1 <= number < @count() }
+
+  positions(vertices, @known())
+}
+
+pub proof fn Numbering.keeps_signs(self, numbers: [Int], other: [V]) {
+  require is_below(numbers, @count())
+  claim @numbered(@named(numbers)) == numbers
+  claim sign_between(@named(numbers), other) == sign_between(numbers, @numbered(other))
+
+  prove @numbered(@named(numbers)) == numbers
+
+  renaming_keeps_signs(@named(numbers), other, @known())
 }

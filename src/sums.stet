@@ -128,7 +128,7 @@ pub fn Sum.scale(self, factor: Fraction) -> Sum {
 
   claim every probe: Probe<Int> {
     if @is_whole_at(probe.scale) {
-      finer = Probe { ..probe, scale: probe.scale * factor.bottom() }
+      finer = probe.finer(factor.bottom())
       result.is_whole_at(finer.scale) and result.answer(finer) == factor.top() * @answer(probe)
     }
   }
@@ -137,7 +137,7 @@ pub fn Sum.scale(self, factor: Fraction) -> Sum {
   for at in 0..@weights.size {
     invariant every probe: Probe<Int> {
       if @is_whole_at(probe.scale) {
-        finer = Probe { ..probe, scale: probe.scale * factor.bottom() }
+        finer = probe.finer(factor.bottom())
         done = @weights.entry_list()[..at].sum(entry => probe.share(entry.key, entry.value))
         scaled.is_whole_at(finer.scale) and scaled.answer(finer) == factor.top() * done
       }
@@ -226,6 +226,9 @@ pub spec fn Sum.is_below(self, limit: Int) -> Bool {
 
 // A question about a sum: what weight does `cell` have in this orientation, in units of 1/scale?
 pub spec data Probe<V: Key> { cell: List<V>, scale: Int }
+
+// The same question, in units that are `times` as small.
+pub spec fn Probe.finer(self, times: Int) -> Probe<V> { Probe { ..self, scale: @scale * times } }
 
 // What one weighted cell adds to the answer.
 pub spec fn Probe.share(self, cell: [V], weight: Fraction) -> Int {
