@@ -174,6 +174,17 @@ pub proof fn sign_is_symmetric<V: Key>(cell: [V], other: [V]) {
   }
 }
 
+pub proof fn signs_multiply<V: Key>(first: [V], second: [V], third: [V]) {
+  claim if sign_between(first, second) != 0 {
+    sign_between(first, third) == sign_between(first, second) * sign_between(second, third)
+  }
+
+  sign_alternates(third)
+  if sign_between(first, second) != 0 {
+    reordering<V>(each => sign_between(each, third), first, second)
+  }
+}
+
 // Of all ascending cells, only `key` has the same vertices as `cell`.
 pub proof fn sign_from_ascending(stored: [Int], cell: [Int], key: [Int]) {
   require is_ascending(stored), is_permutation(key, cell), parity(cell) == 0 or is_ascending(key)

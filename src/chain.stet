@@ -1,11 +1,14 @@
 // Weighted sums of oriented cells over the caller's own vertices.
 part chain_lemmas
 
-import ./formal_sums { Piece, weight_in }
+import ./formal_sums { Piece, same_weights, weight_in }
 import ./fraction { Fraction }
 import ./numbering { Numbering }
+import ./reduced_sums { compare_one_way, is_part_of, is_reduced }
 import ./sums { Probe, Sum }
-import ./units { has_units, is_whole_at, units, units_of_zero }
+import ./units {
+  Unit, has_units, is_whole_at, units, units_of_equal, units_of_signed, units_of_zero,
+}
 
 pub type Chain<V: Key + Copy + Owned> {
   internal readonly numbering: Numbering<V>,
@@ -20,9 +23,59 @@ pub data Term<V> { cell: List<V>, weight: Fraction }
 // Chains are equal if they give each cell the same weight, however they were built.
 pub Chain<V> is Equal {
   fn equals(self, other: Self) -> Bool {
-    @size() == other.size()
-      and @sum.weights.all((cell, weight) => other.weight(@numbering.vertices_of(cell)) == weight)
+    claim every unit: Unit {
+      if @is_whole_at(unit.scale) and other.is_whole_at(unit.scale) {
+        result == same_weights(@pieces(unit.scale), other.pieces(unit.scale))
+      }
+    } by {
+      pieces_are_reduced(self, unit.scale)
+      pieces_are_reduced(other, unit.scale)
+      compare_one_way(@pieces(unit.scale), other.pieces(unit.scale))
+    }
+
+    @size() == other.size() and @is_part_of(other)
   }
+}
+
+fn Chain.is_part_of(self, other: Chain<V>) -> Bool {
+  claim every unit: Unit {
+    if @is_whole_at(unit.scale) and other.is_whole_at(unit.scale) {
+      result == is_part_of(@pieces(unit.scale), other.pieces(unit.scale))
+    }
+  }
+
+  for at in 0..@size() {
+    invariant every unit: Unit {
+      if @is_whole_at(unit.scale) and other.is_whole_at(unit.scale) {
+        is_part_of(@pieces(unit.scale)[..at], other.pieces(unit.scale))
+      }
+    }
+
+    if not other.has_weight(@cell_at(at), @weight_at(at)) { return false }
+  }
+
+  true
+}
+
+// This compares by value, since `==` on fractions relies on lowest terms, which aren't proved.
+fn Chain.has_weight(self, cell: [V], weight: Fraction) -> Bool {
+  claim every unit: Unit {
+    if @is_whole_at(unit.scale) and is_whole_at(weight, unit.scale) {
+      result == (weight_in(@pieces(unit.scale), cell) == units(weight, unit.scale))
+    }
+  }
+
+  held = @weight(cell)
+  prove every unit: Unit {
+    if @is_whole_at(unit.scale) and is_whole_at(weight, unit.scale) {
+      held.equals(weight.top(), weight.bottom())
+        == (units(held, unit.scale) == units(weight, unit.scale))
+    }
+  } by {
+    units_of_equal(held, weight, unit.scale)
+  }
+
+  held.compare(weight) == 0
 }
 
 // Prints as "[a, b] + 1/2 [b, c]", or as "0".
@@ -217,18 +270,28 @@ pub fn Chain.map_vertices<V: Key + Copy + Owned, W: Key + Copy + Owned, E>(
 // The number of cells whose weight isn't zero.
 pub fn Chain.size(self) -> Int { @sum.weights.size }
 
-pub fn Chain.is_zero(self) -> Bool { @sum.is_zero() }
+pub fn Chain.is_zero(self) -> Bool {
+  claim every unit: Unit {
+    if @is_whole_at(unit.scale) { result == same_weights(@pieces(unit.scale), []) }
+  } by {
+    pieces_are_reduced(self, unit.scale)
+    compare_one_way(@pieces(unit.scale), [])
+  }
+
+  @sum.is_zero()
+}
 
 // The weight of a cell in the orientation given, which is zero if the chain doesn't have the cell.
 pub fn Chain.weight(self, vertices: [V]) -> Fraction {
-  claim every probe: Probe<V> {
-    if probe.cell == vertices and @is_whole_at(probe.scale) {
-      has_units(result, probe.scale, @answer(probe))
+  claim every unit: Unit {
+    if @is_whole_at(unit.scale) {
+      has_units(result, unit.scale, weight_in(@pieces(unit.scale), vertices))
     }
   } by {
+    probe = Probe { cell: vertices, scale: unit.scale }
     answer_by_numbers(self, @numbering, probe)
     unknown_vertex_has_no_weight(self, probe)
-    units_of_zero(result, probe.scale)
+    units_of_zero(result, unit.scale)
   }
 
   @sum.weight(@numbering.find(vertices) else return Fraction(0))
@@ -237,12 +300,53 @@ pub fn Chain.weight(self, vertices: [V]) -> Fraction {
 // Lists the cells in no particular order. Each is oriented so that its weight is positive, apart
 // from a lone vertex, which can't be reversed. So a flow's edges point the way that it runs.
 pub fn Chain.terms(self) -> List<Term<V>> {
-  @sum.weights.map((numbers, weight) => {
-    var cell = @numbering.vertices_of(numbers)
-    if weight.sign() > 0 or cell.size < 2 { return Term { cell, weight } }
-    cell.swap(cell.size - 2, cell.size - 1)
-    Term { cell, weight: weight.neg() }
-  })
+  // The terms add up to the chain, and there are no more of them than it has cells.
+  claim result.size == @size()
+  claim every probe: Probe<V> {
+    if @is_whole_at(probe.scale) {
+      result.all(term => is_whole_at(term.weight, probe.scale))
+        and result.sum(term => probe.share(term.cell, term.weight)) == @answer(probe)
+    }
+  }
+
+  var terms = List<Term<V>>()
+  terms.reserve(@size())
+  for at in 0..@size() {
+    invariant every probe: Probe<V> {
+      if @is_whole_at(probe.scale) {
+        terms.all(term => is_whole_at(term.weight, probe.scale))
+          and terms.sum(term => probe.share(term.cell, term.weight)) == @answer_of_first(at, probe)
+      }
+    }
+
+    terms.push(forward_term(@cell_at(at), @weight_at(at)))
+  }
+
+  terms
+}
+
+fn forward_term<V: Key + Copy + Owned>(take cell: List<V>, weight: Fraction) -> Term<V> {
+  claim every probe: Probe<V> {
+    if is_whole_at(weight, probe.scale) {
+      is_whole_at(result.weight, probe.scale)
+        and probe.share(result.cell, result.weight) == probe.share(old cell, weight)
+    }
+  }
+
+  if weight.sign() > 0 or cell.size < 2 { return Term { cell, weight } }
+  cell.swap(cell.size - 2, cell.size - 1)
+  flipped = weight.neg()
+  prove every probe: Probe<V> {
+    if is_whole_at(weight, probe.scale) {
+      is_whole_at(flipped, probe.scale)
+        and probe.share(cell, flipped) == probe.share(old cell, weight)
+    }
+  } by {
+    sign_flips(old cell, probe.cell, cell.size - 2, cell.size - 1)
+    units_of_signed(weight, -1, flipped, probe.scale)
+  }
+
+  Term { cell, weight: flipped }
 }
 
 // An edge's boundary is its end minus its start, a triangle's is the ring of its edges, and so on.

@@ -1,7 +1,7 @@
 // Why a chain's weights don't depend on how its vertices were numbered.
 part of chain
 
-import ./alternating { sign_between, sign_is_symmetric }
+import ./alternating { sign_between, sign_flips, sign_from_ascending, sign_is_symmetric }
 
 spec fn by_numbers<V: Key + Copy + Owned>(probe: Probe<V>, numbering: Numbering<V>) -> Probe<Int> {
   Probe { cell: numbering.numbered(probe.cell), scale: probe.scale }
@@ -37,5 +37,24 @@ proof fn unknown_vertex_has_no_weight<V: Key + Copy + Owned>(chain: Chain<V>, pr
     } by {
       sign_is_symmetric<Int>(entry.key, numbers)
     }
+  }
+}
+
+proof fn pieces_are_reduced<V: Key + Copy + Owned>(chain: Chain<V>, scale: Int) {
+  require chain.is_whole_at(scale)
+  claim is_reduced(chain.pieces(scale))
+
+  (pieces, entries) = (chain.pieces(scale), chain.sum.weights.entry_list())
+  prove every i in 0..pieces.size { pieces[i].count != 0 } by {
+    units_of_zero(entries[i].value, scale)
+  }
+
+  prove every i in 0..pieces.size {
+    every j in 0..pieces.size { sign_between(pieces[i].cell, pieces[j].cell) == Int(i == j) }
+  } by {
+    chain.numbering.keeps_signs(entries[i].key, pieces[j].cell)
+    chain.numbering.keeps_signs(entries[j].key, pieces[j].cell)
+    sign_from_ascending(entries[i].key, entries[j].key, entries[j].key)
+    sign_from_ascending(entries[j].key, entries[j].key, entries[j].key)
   }
 }

@@ -1,8 +1,9 @@
 // A chain as it would be written on paper, for proofs: a list of cells in any order and either
 // orientation, each with a whole count, in which a cell may appear many times.
 import ./alternating {
-  AnyCell, is_alternating, reordering, sign_alternates, sign_between, sign_is_symmetric,
+  AnyCell, is_alternating, reordering, sign_alternates, sign_between, sign_flips, sign_is_symmetric,
 }
+import ./parity { swapped }
 
 pub spec data Piece<V> { cell: List<V>, count: Int }
 
@@ -25,6 +26,39 @@ pub spec fn same_weights<V: Key>(left: [Piece<V>], right: [Piece<V>]) -> Bool {
 pub proof fn same_weight_on<V: Key>(left: [Piece<V>], right: [Piece<V>], cell: AnyCell<V>) {
   require same_weights(left, right)
   claim weight_in(left, cell.vertices) == weight_in(right, cell.vertices)
+}
+
+// Swapping two of a cell's vertices flips its weight.
+pub proof fn weight_flips<V: Key>(pieces: [Piece<V>], cell: [V], i: Int, j: Int) {
+  require 0 <= i < j < cell.size
+  claim weight_in(pieces, swapped(cell, i, j)) == -weight_in(pieces, cell)
+
+  if pieces.last() is some(last) {
+    weight_flips(pieces[..pieces.size - 1], cell, i, j)
+    sign_flips(cell, last.cell, i, j)
+    sign_is_symmetric(cell, last.cell)
+    sign_is_symmetric(swapped(cell, i, j), last.cell)
+  }
+}
+
+pub proof fn weights_alternate<V: Key>(pieces: [Piece<V>]) {
+  claim is_alternating<V>(cell => weight_in(pieces, cell))
+
+  prove every cell: AnyCell<V> {
+    every at in 1..cell.vertices.size {
+      weight_in(pieces, swapped(cell.vertices, at - 1, at)) == -weight_in(pieces, cell.vertices)
+    }
+  } by {
+    weight_flips(pieces, cell.vertices, at - 1, at)
+  }
+}
+
+pub proof fn weight_after_reordering<V: Key>(pieces: [Piece<V>], cell: [V], other: [V]) {
+  require sign_between(cell, other) != 0
+  claim weight_in(pieces, cell) == sign_between(cell, other) * weight_in(pieces, other)
+
+  weights_alternate(pieces)
+  reordering<V>(each => weight_in(pieces, each), cell, other)
 }
 
 // A total depends only on the weights, and not on how the sum was written. The proof takes all

@@ -2,6 +2,9 @@
 // scale that makes all of the weights whole. That turns sums of fractions into sums of integers.
 import ./fraction { Fraction }
 
+// Lets a claim range over scales of any size, and not only those that fit in an Int.
+pub spec data Unit { scale: Int }
+
 // The weight times the scale, if that's a whole number.
 pub spec fn units(weight: Fraction, scale: Int) -> Int {
   opaque
@@ -53,6 +56,11 @@ pub proof fn units_of_scaled(weight: Fraction, factor: Fraction, product: Fracti
   claim has_units(product, scale * factor.bottom(), factor.top() * units(weight, scale))
 
   counted(product, scale * factor.bottom(), factor.top() * units(weight, scale))
+}
+
+pub proof fn units_of_equal(a: Fraction, b: Fraction, scale: Int) {
+  require scale > 0, is_whole_at(a, scale), is_whole_at(b, scale)
+  claim a.equals(b.top(), b.bottom()) == (units(a, scale) == units(b, scale))
 }
 
 // A scale at which all of the weights are whole.
