@@ -5,9 +5,10 @@ import ./formal_sums { Piece, same_weights, weight_in }
 import ./fraction { Fraction }
 import ./numbering { Numbering }
 import ./reduced_sums { compare_one_way, is_part_of, is_reduced }
+import ./stokes { boundary_weight, is_boundary }
 import ./sums { Probe, Sum }
 import ./units {
-  Unit, has_units, is_whole_at, units, units_of_equal, units_of_signed, units_of_zero,
+  Unit, counted, has_units, is_whole_at, units, units_of_equal, units_of_signed, units_of_zero,
 }
 
 pub type Chain<V: Key + Copy + Owned> {
@@ -125,16 +126,58 @@ pub fn Chain.cell(vertices: [V], weight: Fraction = Fraction(1)) -> Chain<V> {
 
 // The edges from each vertex to the next.
 pub fn Chain.path(vertices: [V]) -> Chain<V> {
+  claim every probe: Probe<V> {
+    if probe.scale > 0 {
+      result.answers(probe, probe.scale * crossings(vertices, probe.cell))
+    }
+  }
+
   var path = Chain<V>.zero()
-  for end in 1..vertices.size { path.add_cell(vertices[end - 1..=end]) }
+  for end in 1..vertices.size {
+    invariant every probe: Probe<V> {
+      if probe.scale > 0 {
+        path.answers(
+          probe,
+          probe.scale * crossings(vertices[..min(end, vertices.size)], probe.cell),
+        )
+      }
+    }
+
+    path.add_edge(vertices[end - 1..=end])
+  }
+
   path
 }
 
 // The edges from each vertex to the next, and from the last back to the first.
 pub fn Chain.ring(vertices: [V]) -> Chain<V> {
+  claim every probe: Probe<V> {
+    if probe.scale > 0 {
+      result.answers(
+        probe,
+        probe.scale * crossings(vertices + vertices[..min(1, vertices.size)], probe.cell),
+      )
+    }
+  }
+
   var ring = Chain<V>.path(vertices)
-  if not vertices.is_empty() { ring.add_cell([vertices[vertices.size - 1], vertices[0]]) }
+  if not vertices.is_empty() { ring.add_edge([vertices[vertices.size - 1], vertices[0]]) }
   ring
+}
+
+fn Chain.add_edge(edit self, ends: [V]) {
+  claim every probe: Probe<V> {
+    if (old self).is_whole_at(probe.scale) {
+      @answers(probe, (old self).answer(probe) + probe.scale * sign_between(ends, probe.cell))
+    }
+  }
+
+  one = Fraction(1)
+  prove every probe: Probe<V> { has_units(one, probe.scale, probe.scale) } by {
+    counted(one, probe.scale, probe.scale)
+  }
+
+  @add_cell(ends, one)
 }
 
 // Adds to the weight of one cell, in place.
@@ -353,12 +396,25 @@ fn forward_term<V: Key + Copy + Owned>(take cell: List<V>, weight: Fraction) -> 
 // A vertex has none. For a flow, it's the amount that each vertex gains.
 pub fn Chain.boundary(self) -> Chain<V> {
   claim result.sum.is_boundary_of(@sum) and identical(result.numbering, @numbering)
+  claim every unit: Unit {
+    if @is_whole_at(unit.scale) {
+      result.is_whole_at(unit.scale) and is_boundary(result.pieces(unit.scale), @pieces(unit.scale))
+    }
+  } by {
+    boundary_by_vertices(result, self, unit.scale)
+  }
 
   Chain { numbering: @numbering, sum: @sum.boundary() }
 }
 
 // Whether the boundary is zero, as it is for a loop, a watertight surface or a balanced flow.
-pub fn Chain.is_closed(self) -> Bool { @boundary().is_zero() }
+pub fn Chain.is_closed(self) -> Bool {
+  claim every unit: Unit {
+    if @is_whole_at(unit.scale) { result == is_boundary([], @pieces(unit.scale)) }
+  }
+
+  @boundary().is_zero()
+}
 
 // Multiplies the two chains' weights cell by cell, and adds up the products.
 internal fn Chain.dot(self, other: Chain<V>) -> Fraction {
@@ -415,4 +471,10 @@ spec fn Chain.is_one_cell_more(self, before: Chain<V>, vertices: [V], weight: Fr
       @answers(probe, before.answer(probe) + probe.share(vertices, weight))
     }
   }
+}
+
+// How often a walk goes along an edge, less how often it goes against it.
+spec fn crossings<V: Key>(walk: [V], edge: [V]) -> Int {
+  if walk.size < 2 { return 0 }
+  crossings(walk[..walk.size - 1], edge) + sign_between(walk[walk.size - 2..], edge)
 }

@@ -1,7 +1,8 @@
 // Why a chain's weights don't depend on how its vertices were numbered.
 part of chain
 
-import ./alternating { sign_between, sign_flips, sign_from_ascending, sign_is_symmetric }
+import ./alternating { AnyCell, sign_between, sign_flips, sign_from_ascending, sign_is_symmetric }
+import ./incidence { incidence, same_around }
 
 spec fn by_numbers<V: Key + Copy + Owned>(probe: Probe<V>, numbering: Numbering<V>) -> Probe<Int> {
   Probe { cell: numbering.numbered(probe.cell), scale: probe.scale }
@@ -56,5 +57,36 @@ proof fn pieces_are_reduced<V: Key + Copy + Owned>(chain: Chain<V>, scale: Int) 
     chain.numbering.keeps_signs(entries[j].key, pieces[j].cell)
     sign_from_ascending(entries[i].key, entries[j].key, entries[j].key)
     sign_from_ascending(entries[j].key, entries[j].key, entries[j].key)
+  }
+}
+
+proof fn boundary_by_vertices<V: Key + Copy + Owned>(
+  border: Chain<V>,
+  whole: Chain<V>,
+  scale: Int,
+) {
+  require border.sum.is_boundary_of(whole.sum), identical(border.numbering, whole.numbering)
+  require whole.is_whole_at(scale)
+  claim border.is_whole_at(scale) and is_boundary(border.pieces(scale), whole.pieces(scale))
+
+  boundary_by_numbers(whole, Probe<V> { cell: [], scale })
+  prove every face: AnyCell<V> {
+    weight_in(border.pieces(scale), face.vertices)
+      == boundary_weight(whole.pieces(scale), face.vertices)
+  } by {
+    answer_by_numbers(border, whole.numbering, Probe { cell: face.vertices, scale })
+    boundary_by_numbers(whole, Probe { cell: face.vertices, scale })
+  }
+}
+
+proof fn boundary_by_numbers<V: Key + Copy + Owned>(chain: Chain<V>, probe: Probe<V>) {
+  claim boundary_weight(chain.pieces(probe.scale), probe.cell)
+    == chain.sum.boundary_answer(by_numbers(probe, chain.numbering))
+
+  prove every entry in chain.sum.weights.entry_list() {
+    incidence(chain.numbering.named(entry.key), probe.cell)
+      == incidence<Int>(entry.key, chain.numbering.numbered(probe.cell))
+  } by {
+    chain.numbering.keeps_incidence(entry.key, probe.cell)
   }
 }

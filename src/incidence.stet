@@ -22,6 +22,21 @@ pub spec fn sign_at(at: Int) -> Int {
   if at % 2 == 0 { 1 } else { -1 }
 }
 
+pub proof fn same_around<V: Key, W: Key>(
+  cell: [V],
+  other: [W],
+  value: fn([V]) -> Int,
+  other_value: fn([W]) -> Int,
+) {
+  require cell.size == other.size
+  require every at in 0..cell.size { value(cell.without(at)) == other_value(other.without(at)) }
+  claim around(cell, value) == around(other, other_value)
+
+  prove every count in 0..=cell.size {
+    over_faces(cell, count, value) == over_faces(other, count, other_value)
+  }
+}
+
 // Two vertices can be left out of a cell in either order, and the two orders have opposite signs.
 pub proof fn faces_of_faces_cancel<V: Key>(cell: [V], value: fn([V]) -> Int) {
   claim around(cell, face => around(face, value)) == 0

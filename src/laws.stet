@@ -1,9 +1,12 @@
 // Laws about several calls, each as a function that makes them. Nothing imports this module. It's
 // only here for its proofs, which are for vertices of type Int and of type Text.
+import ./alternating { AnyCell }
 import ./chain { Chain }
+import ./formal_sums { weight_in }
 import ./fraction { Fraction }
 import ./parity { swap_flips, swapped }
-import ./sums
+import ./stokes { second_boundary_cancels }
+import ./units { Unit }
 
 // The boundary of a boundary is exactly zero.
 fn boundary_of_boundary<V: Key + Copy + Owned>(chain: Chain<V>) -> Chain<V> {
@@ -11,7 +14,12 @@ fn boundary_of_boundary<V: Key + Copy + Owned>(chain: Chain<V>) -> Chain<V> {
 
   once = chain.boundary()
   twice = once.boundary()
-  proof sums.second_boundary_is_zero(chain.sum, once.sum, twice.sum)
+  spec unit = Unit { scale: chain.sum.common_scale() }
+  prove once.is_whole_at(unit.scale) and twice.is_whole_at(unit.scale)
+  prove every part: AnyCell<V> { weight_in(twice.pieces(unit.scale), part.vertices) == 0 } by {
+    second_boundary_cancels(chain.pieces(unit.scale), once.pieces(unit.scale), part.vertices)
+  }
+
   twice
 }
 

@@ -2,6 +2,7 @@
 // type of vertex needs no order of its own, and can be a variant.
 import ./alternating { positions, renaming_keeps_signs, sign_between }
 import ./cells { is_below }
+import ./incidence { incidence, same_around }
 
 // Copies share the table until one of them meets a new vertex.
 pub type Numbering<V: Key + Copy + Owned> { vertices: Frozen<Set<V>> }
@@ -77,4 +78,24 @@ pub proof fn Numbering.keeps_signs(self, numbers: [Int], other: [V]) {
   prove @numbered(@named(numbers)) == numbers
 
   renaming_keeps_signs(@named(numbers), other, @known())
+}
+
+pub proof fn Numbering.keeps_incidence(self, numbers: [Int], face: [V]) {
+  require is_below(numbers, @count())
+  claim incidence(@named(numbers), face) == incidence(numbers, @numbered(face))
+
+  (cell, face_numbers) = (@named(numbers), @numbered(face))
+  prove every at in 0..numbers.size {
+    sign_between(cell.without(at), face) == sign_between(numbers.without(at), face_numbers)
+  } by {
+    prove cell.without(at) == @named(numbers.without(at))
+    @keeps_signs(numbers.without(at), face)
+  }
+
+  same_around(
+    cell,
+    numbers,
+    each => sign_between(each, face),
+    each => sign_between(each, face_numbers),
+  )
 }
