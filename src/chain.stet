@@ -3,6 +3,7 @@ part chain_lemmas
 
 import ./formal_sums { Piece, same_weights, weight_in }
 import ./fraction { Fraction }
+import ./merges { moved }
 import ./numbering { Numbering }
 import ./reduced_sums { compare_one_way, is_part_of, is_reduced }
 import ./stokes { boundary_weight, is_boundary }
@@ -297,14 +298,41 @@ pub fn Chain.map_vertices<V: Key + Copy + Owned, W: Key + Copy + Owned, E>(
   self,
   image: fn(V) -> W fails E,
 ) -> Chain<W> fails E {
+  claim every unit: Unit {
+    if succeeds and @is_whole_at(unit.scale) {
+      result.is_whole_at(unit.scale)
+        and same_weights(result.pieces(unit.scale), moved(@pieces(unit.scale), image))
+    }
+  }
+
   var mapped = Chain<W>.zero(), images = Map<Int, W>()
-  for cell, weight in @sum.weights {
+  for at in 0..@size() {
+    invariant @are_images(images, image)
+    invariant every probe: Probe<W> {
+      if @is_whole_at(probe.scale) {
+        mapped.answers(probe, weight_in(moved(@pieces(probe.scale), image)[..at], probe.cell))
+      }
+    }
+
+    cell = @sum.weights.key_at(at)
     var vertices = List<W>()
-    for number in cell {
+    for corner, number in cell {
+      invariant @are_images(images, image)
+      invariant identical(vertices, @numbering.named(cell)[..corner].map(image))
+
       vertices.push(images.get_or_insert_by(number, () => image(@numbering.vertex(number))))
     }
 
-    mapped.add_cell(vertices, weight)
+    mapped.add_cell(vertices, @weight_at(at))
+  }
+
+  prove every unit: Unit {
+    if @is_whole_at(unit.scale) {
+      mapped.is_whole_at(unit.scale)
+        and same_weights(mapped.pieces(unit.scale), moved(@pieces(unit.scale), image))
+    }
+  } by {
+    all_answers(mapped, moved(@pieces(unit.scale), image), unit.scale)
   }
 
   mapped

@@ -90,3 +90,28 @@ proof fn boundary_by_numbers<V: Key + Copy + Owned>(chain: Chain<V>, probe: Prob
     chain.numbering.keeps_incidence(entry.key, probe.cell)
   }
 }
+
+spec fn Chain.are_images<V: Key + Copy + Owned, W: Key + Copy + Owned>(
+  self,
+  images: Map<Int, W>,
+  image: fn(V) -> W,
+) -> Bool {
+  every number, vertex in @numbering.known() {
+    if images.get(number) is some(held) { held == image(vertex) }
+  }
+}
+
+proof fn all_answers<V: Key + Copy + Owned>(chain: Chain<V>, pieces: [Piece<V>], scale: Int) {
+  require every probe: Probe<V> {
+    if probe.scale == scale { chain.answers(probe, weight_in(pieces, probe.cell)) }
+  }
+
+  claim chain.is_whole_at(scale) and same_weights(chain.pieces(scale), pieces)
+
+  prove chain.answers(Probe<V> { cell: [], scale }, weight_in(pieces, []))
+  prove every cell: AnyCell<V> {
+    weight_in(chain.pieces(scale), cell.vertices) == weight_in(pieces, cell.vertices)
+  } by {
+    prove chain.answers(Probe { cell: cell.vertices, scale }, weight_in(pieces, cell.vertices))
+  }
+}

@@ -2,7 +2,8 @@
 // only here for its proofs, which are for vertices of type Int and of type Text.
 import ./alternating { AnyCell }
 import ./chain { Chain }
-import ./formal_sums { weight_in }
+import ./formal_sums { same_weights, weight_in }
+import ./merges { moved, moving_keeps_boundary }
 import ./fraction { Fraction }
 import ./parity { swap_flips, swapped }
 import ./stokes { second_boundary_cancels }
@@ -47,13 +48,45 @@ fn weights_around_swap<V: Key + Copy + Owned>(
   weights
 }
 
-// A generic function is proved for the types that it's called with.
-pub fn laws_for_numbers(chain: Chain<Int>, cell: [Int], i: Int, j: Int) {
-  _ = boundary_of_boundary(chain)
-  if 0 <= i < j < cell.size { _ = weights_around_swap(chain, cell, i, j) }
+// Merging vertices and then taking the boundary gives the same as taking the boundary and then
+// merging. A chain has finitely many vertices, so a Map can stand for any function of them.
+fn merges_around_boundary<V: Key + Copy + Owned, W: Key + Copy + Owned>(
+  chain: Chain<V>,
+  image: fn(V) -> W,
+) -> Bool {
+  claim result
+
+  (border, merged) = (chain.boundary(), chain.map_vertices(image))
+  (merged_first, merged_last) = (merged.boundary(), border.map_vertices(image))
+  spec unit = Unit { scale: chain.sum.common_scale() }
+  spec scale = unit.scale
+  prove merged.is_whole_at(scale)
+    and same_weights(merged.pieces(scale), moved(chain.pieces(scale), image))
+  prove every face: AnyCell<W> {
+    weight_in(merged_first.pieces(scale), face.vertices)
+      == weight_in(merged_last.pieces(scale), face.vertices)
+  } by {
+    moving_keeps_boundary(
+      chain.pieces(scale),
+      border.pieces(scale),
+      merged.pieces(scale),
+      image,
+      face.vertices,
+    )
+  }
+
+  merged_first == merged_last
 }
 
-pub fn laws_for_names(chain: Chain<Text>, cell: [Text], i: Int, j: Int) {
+// A generic function is proved for the types that it's called with.
+pub fn laws_for_numbers(chain: Chain<Int>, cell: [Int], i: Int, j: Int, images: Map<Int, Int>) {
   _ = boundary_of_boundary(chain)
   if 0 <= i < j < cell.size { _ = weights_around_swap(chain, cell, i, j) }
+  _ = merges_around_boundary(chain, vertex => images.get(vertex) else vertex)
+}
+
+pub fn laws_for_names(chain: Chain<Text>, cell: [Text], i: Int, j: Int, images: Map<Text, Text>) {
+  _ = boundary_of_boundary(chain)
+  if 0 <= i < j < cell.size { _ = weights_around_swap(chain, cell, i, j) }
+  _ = merges_around_boundary<Text, Text>(chain, vertex => images.get(vertex) else vertex)
 }
