@@ -1,7 +1,7 @@
 // Weighted sums of oriented cells over the caller's own vertices.
 part chain_lemmas
 
-import ./formal_sums { Piece, same_weights, weight_in }
+import ./formal_sums { Piece, dot, same_weights, weight_in }
 import ./fraction { Fraction }
 import ./merges { moved }
 import ./numbering { Numbering }
@@ -9,7 +9,8 @@ import ./reduced_sums { compare_one_way, is_part_of, is_reduced }
 import ./stokes { boundary_weight, is_boundary }
 import ./sums { Probe, Sum }
 import ./units {
-  Unit, counted, has_units, is_whole_at, units, units_of_equal, units_of_signed, units_of_zero,
+  Unit, counted, has_units, is_whole_at, units, units_of_equal, units_of_product, units_of_signed,
+  units_of_sum, units_of_zero,
 }
 
 pub type Chain<V: Key + Copy + Owned> {
@@ -446,12 +447,42 @@ pub fn Chain.is_closed(self) -> Bool {
 
 // Multiplies the two chains' weights cell by cell, and adds up the products.
 internal fn Chain.dot(self, other: Chain<V>) -> Fraction {
+  claim every unit: Unit {
+    if @is_whole_at(unit.scale) and other.is_whole_at(unit.scale) {
+      has_units(result, unit.scale * unit.scale, dot(@pieces(unit.scale), other.pieces(unit.scale)))
+    }
+  }
+
   var total = Fraction(0)
-  for cell, weight in @sum.weights {
-    total = total.add(weight.mul(other.weight(@numbering.vertices_of(cell))))
+  for at in 0..@size() {
+    invariant every unit: Unit {
+      if @is_whole_at(unit.scale) and other.is_whole_at(unit.scale) {
+        has_units(
+          total,
+          unit.scale * unit.scale,
+          dot(@pieces(unit.scale)[..at], other.pieces(unit.scale)),
+        )
+      }
+    }
+
+    total = add_product(total, @weight_at(at), other.weight(@cell_at(at)))
   }
 
   total
+}
+
+fn add_product(total: Fraction, left: Fraction, right: Fraction) -> Fraction {
+  claim every unit: Unit {
+    (scale, square) = (unit.scale, unit.scale * unit.scale)
+    if is_whole_at(total, square) and is_whole_at(left, scale) and is_whole_at(right, scale) {
+      has_units(result, square, units(total, square) + units(left, scale) * units(right, scale))
+    }
+  } by {
+    units_of_product(left, right, left.mul(right), unit.scale)
+    units_of_sum(total, left.mul(right), result, unit.scale * unit.scale)
+  }
+
+  total.add(left.mul(right))
 }
 
 internal fn Chain.from_sum(take numbering: Numbering<V>, take sum: Sum) -> Chain<V> {

@@ -17,6 +17,11 @@ pub spec fn weight_in<V: Key>(pieces: [Piece<V>], cell: [V]) -> Int {
   total(pieces, each => sign_between(each, cell))
 }
 
+// Adds up each piece's count times its cell's weight in `other`.
+pub spec fn dot<V: Key>(pieces: [Piece<V>], other: [Piece<V>]) -> Int {
+  total(pieces, cell => weight_in(other, cell))
+}
+
 pub spec fn same_weights<V: Key>(left: [Piece<V>], right: [Piece<V>]) -> Bool {
   every cell: AnyCell<V> {
     weight_in(left, cell.vertices) == weight_in(right, cell.vertices)

@@ -42,6 +42,14 @@ pub proof fn units_of_sum(a: Fraction, b: Fraction, sum: Fraction, scale: Int) {
   counted(sum, scale, units(a, scale) + units(b, scale))
 }
 
+pub proof fn units_of_difference(a: Fraction, b: Fraction, difference: Fraction, scale: Int) {
+  require is_whole_at(a, scale), is_whole_at(b, scale)
+  require difference.equals(a.top() * b.bottom() - b.top() * a.bottom(), a.bottom() * b.bottom())
+  claim has_units(difference, scale, units(a, scale) - units(b, scale))
+
+  counted(difference, scale, units(a, scale) - units(b, scale))
+}
+
 pub proof fn units_of_signed(weight: Fraction, sign: Int, signed: Fraction, scale: Int) {
   require is_whole_at(weight, scale)
   require signed.top() == sign * weight.top(), signed.bottom() == weight.bottom()
@@ -56,6 +64,14 @@ pub proof fn units_of_scaled(weight: Fraction, factor: Fraction, product: Fracti
   claim has_units(product, scale * factor.bottom(), factor.top() * units(weight, scale))
 
   counted(product, scale * factor.bottom(), factor.top() * units(weight, scale))
+}
+
+pub proof fn units_of_product(a: Fraction, b: Fraction, product: Fraction, scale: Int) {
+  require is_whole_at(a, scale), is_whole_at(b, scale)
+  require product.equals(a.top() * b.top(), a.bottom() * b.bottom())
+  claim has_units(product, scale * scale, units(a, scale) * units(b, scale))
+
+  counted(product, scale * scale, units(a, scale) * units(b, scale))
 }
 
 pub proof fn units_of_equal(a: Fraction, b: Fraction, scale: Int) {
