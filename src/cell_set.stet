@@ -1,11 +1,16 @@
 // The cells that are available for a patch, and the search for one.
+part cell_set_lemmas
+
+import ./alternating {
+  AnyCell, sign_after_sorting, sign_between, sign_from_ascending, sign_is_symmetric,
+}
 import ./cells { is_below }
 import ./chain { Chain }
 import ./fraction { Fraction }
 import ./matrix { Column }
 import ./measurement { Measurement }
 import ./numbering { Numbering }
-import ./parity { is_ascending }
+import ./parity { is_ascending, zero_means_repeat }
 import ./solver { Solver }
 import ./sums { Sum }
 
@@ -15,8 +20,13 @@ pub type CellSet<V: Key + Copy + Owned> {
   cells: Set<List<Int>>,
   faces: Set<List<Int>>,
   solver: Solver,
+  internal readonly given: ProofOnly<Listing<V>>,
 }
-  claim every cell in @cells { is_ascending(cell) and is_below(cell, @numbering.count()) }
+  // It holds every cell that it was given, and no others.
+  claim every cell: AnyCell<V> {
+    holds(@cells, @numbering, cell.vertices) == is_among(@given.cells, cell.vertices)
+  }
+  claim are_keys(@cells, @numbering.count())
   claim every face in @faces { is_below(face, @numbering.count()) }
 
 // `patch` has available cells whose boundary is exactly the border. The other two are refusals,
@@ -33,18 +43,59 @@ pub type Filling<V: Key + Copy + Owned> =
 // This does the elimination that every `fill` needs, so keep the set to fill several borders.
 pub fn CellSet.of(available: [List<V>]) -> CellSet<V> {
   require available.all(vertices => not vertices.is_empty())
+  claim identical(result.given.cells, available)
 
   var numbering = Numbering<V>.new(), ascending = Set<List<Int>>()
-  for vertices in available {
-    numbers = numbering.assign(vertices)
-    if cells.orientation(numbers) != 0 { ascending.put(cells.ascending(numbers)) }
+  for at, vertices in available {
+    invariant every cell: AnyCell<V> {
+      holds(ascending, numbering, cell.vertices) == is_among(available[..at], cell.vertices)
+    }
+
+    keep_cell(vertices, edit numbering, edit ascending)
   }
 
   var faces = Set<List<Int>>(), columns = List<Column>()
   for cell in ascending { columns.push(boundary_column(cell, edit faces)) }
 
   solver = Solver(faces.size, columns)
-  CellSet { numbering, cells: ascending, faces, solver }
+  CellSet {
+    numbering,
+    cells: ascending,
+    faces,
+    solver,
+    given: proof_only(Listing { cells: available }),
+  }
+}
+
+fn keep_cell<V: Key + Copy + Owned>(
+  vertices: [V],
+  edit numbering: Numbering<V>,
+  edit kept: Set<List<Int>>,
+) {
+  proved require are_keys(kept, numbering.count())
+  claim are_keys(kept, numbering.count())
+  claim every cell: AnyCell<V> {
+    holds(kept, numbering, cell.vertices)
+      == (holds(old kept, old numbering, cell.vertices)
+        or sign_between(vertices, cell.vertices) != 0)
+  }
+
+  numbers = numbering.assign(vertices)
+  (sign, key) = (cells.orientation(numbers), cells.ascending(numbers))
+  prove every held in kept {
+    identical(numbering.named(held), (old numbering).named(held))
+  }
+
+  prove every cell: AnyCell<V> {
+    sign_between(vertices, cell.vertices)
+      == sign * sign_between(numbering.named(key), cell.vertices)
+  } by {
+    numbering.keeps_signs(numbers, cell.vertices)
+    numbering.keeps_signs(key, cell.vertices)
+    sign_after_sorting(numbers, key, numbering.numbered(cell.vertices))
+  }
+
+  if sign != 0 { kept.put(key) }
 }
 
 // Adds the cell's faces to `faces`, and returns their signs by their positions there.
@@ -68,7 +119,17 @@ fn boundary_column(cell: [Int], edit faces: Set<List<Int>>) -> Column {
 
 // Whether a cell is available, in either orientation.
 pub fn CellSet.has(self, vertices: [V]) -> Bool {
-  @numbering.find(vertices) is some(numbers) and @cells.has(numbers.sorted())
+  claim result == is_among(@given.cells, vertices)
+
+  proof given_by_numbers(self, AnyCell { vertices })
+  numbers = @numbering.find(vertices) else return false
+  key = cells.ascending(numbers)
+  prove every held in @cells { (sign_between<Int>(held, numbers) != 0) == (held == key) } by {
+    zero_means_repeat(numbers)
+    sign_from_ascending(held, numbers, key)
+  }
+
+  @cells.has(key)
 }
 
 // Finds a weighted sum of the available cells whose boundary is `border`, or shows that there's
@@ -123,7 +184,7 @@ fn CellSet.search(self, border: Chain<V>) -> Proposal<V> {
 // Returns a face's row, and its orientation compared with that row's.
 fn CellSet.find_face(self, vertices: [V]) -> (Int, Int)? {
   numbers = try @numbering.find(vertices)
-  (try @faces.position(numbers.sorted()), cells.orientation(numbers))
+  (try @faces.position(cells.ascending(numbers)), cells.orientation(numbers))
 }
 
 fn CellSet.chain_on(self, basis: Set<List<Int>>, weights: [Fraction]) -> Chain<V> {
@@ -135,4 +196,26 @@ fn CellSet.chain_on(self, basis: Set<List<Int>>, weights: [Fraction]) -> Chain<V
   }
 
   Chain.from_sum(copy @numbering, sum)
+}
+
+// The claims above are written in terms of these definitions.
+
+// What `of` was called with. Only proofs keep it.
+internal data Listing<V> { cells: List<List<V>> }
+
+// Whether a cell is listed, in either orientation, and doesn't repeat a vertex.
+pub spec fn is_among<V: Key>(listed: [List<V>], cell: [V]) -> Bool {
+  any each in listed { sign_between(each, cell) != 0 }
+}
+
+spec fn holds<V: Key + Copy + Owned>(
+  keys: Set<List<Int>>,
+  numbering: Numbering<V>,
+  cell: [V],
+) -> Bool {
+  any key in keys { sign_between(numbering.named(key), cell) != 0 }
+}
+
+spec fn are_keys(keys: Set<List<Int>>, limit: Int) -> Bool {
+  every key in keys { is_ascending(key) and is_below(key, limit) }
 }
