@@ -3,16 +3,20 @@ part cell_set_lemmas
 
 import ./alternating {
   AnyCell, sign_after_sorting, sign_between, sign_from_ascending, sign_is_symmetric,
+  sign_with_itself,
 }
 import ./cells { is_below }
-import ./chain { Chain }
+import ./chain { Chain, Term }
+import ./formal_sums { Piece, weight_in }
 import ./fraction { Fraction }
 import ./matrix { Column }
 import ./measurement { Measurement }
 import ./numbering { Numbering }
 import ./parity { is_ascending, zero_means_repeat }
 import ./solver { Solver }
-import ./sums { Sum }
+import ./stokes { is_boundary, zero_around_any_order }
+import ./sums { Probe, Sum }
+import ./units { Unit, has_units, units, units_of_zero }
 
 // The solver has a column for each cell's boundary and a row for each face, in these sets' orders.
 pub type CellSet<V: Key + Copy + Owned> {
@@ -137,10 +141,13 @@ pub fn CellSet.has(self, vertices: [V]) -> Bool {
 // vertices with a flow. If several patches fit, this returns any one of them.
 pub fn CellSet.fill(self, border: Chain<V>) -> Filling<V> {
   // These claims hold because each answer is checked below. Nothing is proved of the search.
-  claim if result is :patch(patch) { patch.boundary() == border and @has_cells_of(patch) }
-  claim if result is :hole(measurement) { @is_refuted(border, measurement) and border.is_closed() }
+  claim if result is :patch(patch) { is_patch(patch, border, @given.cells) }
+  claim if result is :hole(measurement) {
+    is_refusal(measurement, border, @given.cells) and border.is_closed()
+  }
+
   claim if result is :not_closed(measurement) {
-    @is_refuted(border, measurement) and not border.is_closed()
+    is_refusal(measurement, border, @given.cells) and not border.is_closed()
   }
 
   match @search(border) {
@@ -156,13 +163,60 @@ pub fn CellSet.fill(self, border: Chain<V>) -> Filling<V> {
 }
 
 fn CellSet.has_cells_of(self, patch: Chain<V>) -> Bool {
+  claim every unit: Unit {
+    if result and patch.is_whole_at(unit.scale) {
+      uses_only(patch.pieces(unit.scale), @given.cells)
+    }
+  } by {
+    terms_cover_chain(patch, patch.terms(), @given.cells, unit.scale)
+  }
+
   patch.terms().all(term => @has(term.cell))
 }
 
 // Such a measurement would total zero along any patch's boundary, so that can't be the border.
 fn CellSet.is_refuted(self, border: Chain<V>, measurement: Measurement<V>) -> Bool {
-  not measurement.total(border).is_zero()
-    and @cells.all(cell => measurement.total_around(@numbering.vertices_of(cell)).is_zero())
+  claim if result { is_refusal(measurement, border, @given.cells) }
+
+  total = measurement.total(border)
+  prove every unit: Unit {
+    square = unit.scale * unit.scale
+    if unit.scale > 0 and total.top() != 0 { not has_units(total, square, 0) }
+  } by {
+    units_of_zero(total, unit.scale * unit.scale)
+  }
+
+  not total.is_zero() and @is_zero_around_cells(measurement)
+}
+
+fn CellSet.is_zero_around_cells(self, measurement: Measurement<V>) -> Bool {
+  claim every unit: Unit {
+    if result and measurement.is_whole_at(unit.scale) {
+      every cell in @given.cells { measurement.units_around(cell, unit.scale) == 0 }
+    }
+  } by {
+    kept_cells_cover_given(self, measurement, unit.scale)
+  }
+
+  for at in 0..@cells.size {
+    invariant every unit: Unit {
+      if measurement.is_whole_at(unit.scale) {
+        every key in @cells.keys()[..at] {
+          measurement.units_around(@numbering.named(key), unit.scale) == 0
+        }
+      }
+    }
+
+    total = measurement.total_around(@numbering.vertices_of(@cells.key_at(at)))
+    if not total.is_zero() { return false }
+    prove every unit: Unit {
+      if unit.scale > 0 { units(total, unit.scale) == 0 }
+    } by {
+      units_of_zero(total, unit.scale)
+    }
+  }
+
+  true
 }
 
 type Proposal<V: Key + Copy + Owned> = patch(Chain<V>) | refusal(Measurement<V>)
@@ -199,6 +253,40 @@ fn CellSet.chain_on(self, basis: Set<List<Int>>, weights: [Fraction]) -> Chain<V
 }
 
 // The claims above are written in terms of these definitions.
+
+// The patch has exactly the border as its boundary, and uses only available cells.
+internal spec fn is_patch<V: Key + Copy + Owned>(
+  patch: Chain<V>,
+  border: Chain<V>,
+  available: [List<V>],
+) -> Bool {
+  every unit: Unit {
+    if patch.is_whole_at(unit.scale) and border.is_whole_at(unit.scale) {
+      is_boundary(border.pieces(unit.scale), patch.pieces(unit.scale))
+        and uses_only(patch.pieces(unit.scale), available)
+    }
+  }
+}
+
+// The measurement totals zero around every available cell, and something else along the border.
+internal spec fn is_refusal<V: Key + Copy + Owned>(
+  measurement: Measurement<V>,
+  border: Chain<V>,
+  available: [List<V>],
+) -> Bool {
+  every unit: Unit {
+    if measurement.is_whole_at(unit.scale) and border.is_whole_at(unit.scale) {
+      measurement.units_along(border, unit.scale) != 0
+        and every cell in available { measurement.units_around(cell, unit.scale) == 0 }
+    }
+  }
+}
+
+internal spec fn uses_only<V: Key>(pieces: [Piece<V>], available: [List<V>]) -> Bool {
+  every cell: AnyCell<V> {
+    weight_in(pieces, cell.vertices) == 0 or is_among(available, cell.vertices)
+  }
+}
 
 // What `of` was called with. Only proofs keep it.
 internal data Listing<V> { cells: List<List<V>> }

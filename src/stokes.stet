@@ -1,6 +1,11 @@
 // Stokes' theorem: the total along a sum's boundary is the sum of the totals around its cells.
-import ./alternating { AnyCell, is_alternating, sign_alternates, sign_between }
-import ./formal_sums { Piece, same_totals, same_weights, total, total_of_both, weight_in }
+import ./alternating {
+  AnyCell, is_alternating, reordering, repeat_is_zero, sign_alternates, sign_between,
+}
+import ./formal_sums {
+  Piece, same_totals, same_weights, total, total_of_both, weight_in, weights_alternate,
+}
+import ./parity { has_no_repeats }
 import ./incidence {
   around, around_alternates, faces_of_faces_cancel, incidence, over_faces, sign_at,
 }
@@ -45,6 +50,21 @@ pub proof fn second_boundary_cancels<V: Key>(whole: [Piece<V>], once: [Piece<V>]
     around(piece.cell, cell => around(cell, each => sign_between(each, part))) == 0
   } by {
     faces_of_faces_cancel(piece.cell, each => sign_between(each, part))
+  }
+}
+
+// A measurement that totals zero around a cell does so in each of its orders.
+pub proof fn zero_around_any_order<V: Key>(readings: [Piece<V>], cell: [V], other: [V]) {
+  claim has_no_repeats(other) or around(other, face => weight_in(readings, face)) == 0
+  claim if sign_between(cell, other) != 0 and around(cell, face => weight_in(readings, face)) == 0 {
+    around(other, face => weight_in(readings, face)) == 0
+  }
+
+  weights_alternate(readings)
+  around_alternates<V>(face => weight_in(readings, face))
+  repeat_is_zero<V>(each => around(each, face => weight_in(readings, face)), other)
+  if sign_between(cell, other) != 0 {
+    reordering<V>(each => around(each, face => weight_in(readings, face)), cell, other)
   }
 }
 
