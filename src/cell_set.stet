@@ -7,14 +7,14 @@ import ./alternating {
 }
 import ./cells { is_below }
 import ./chain { Chain, Term }
-import ./formal_sums { Piece, weight_in }
+import ./formal_sums { Piece, weight_in, weights_alternate }
 import ./fraction { Fraction }
 import ./matrix { Column }
 import ./measurement { Measurement }
 import ./numbering { Numbering }
 import ./parity { is_ascending, zero_means_repeat }
 import ./solver { Solver }
-import ./stokes { is_boundary, zero_around_any_order }
+import ./stokes { is_boundary, total_on_boundary, zero_around_any_order }
 import ./sums { Probe, Sum }
 import ./units { Unit, has_units, units, units_of_zero }
 

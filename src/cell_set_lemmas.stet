@@ -1,5 +1,74 @@
-// Why checking an answer against the cells that a set keeps covers all those that it was given.
+// Why checking an answer against the cells that a set keeps covers all those that it was given,
+// and why a refusal leaves no room for a patch.
 part of cell_set
+
+import ./reduced_sums { weight_of_piece }
+
+// The measurement would total zero along the patch's boundary, but it doesn't along the border.
+internal proof fn refusal_leaves_no_patch<V: Key + Copy + Owned>(
+  measurement: Measurement<V>,
+  patch: Chain<V>,
+  border: Chain<V>,
+  available: [List<V>],
+) {
+  require is_refusal(measurement, border, available)
+  claim not is_patch(patch, border, available)
+
+  (a, b, c) =
+    (patch.sum.common_scale(), border.sum.common_scale(), measurement.readings.sum.common_scale())
+  patch.sum.whole_at_multiple(a, b * c)
+  border.sum.whole_at_multiple(b, a * c)
+  measurement.readings.sum.whole_at_multiple(c, a * b)
+  no_patch_in_unit(measurement, patch, border, available, Unit { scale: a * b * c })
+}
+
+proof fn no_patch_in_unit<V: Key + Copy + Owned>(
+  measurement: Measurement<V>,
+  patch: Chain<V>,
+  border: Chain<V>,
+  available: [List<V>],
+  unit: Unit,
+) {
+  require is_refusal(measurement, border, available), measurement.is_whole_at(unit.scale)
+  require patch.is_whole_at(unit.scale), border.is_whole_at(unit.scale)
+  claim not is_patch(patch, border, available)
+
+  (pieces, readings) = (patch.pieces(unit.scale), measurement.pieces(unit.scale))
+  if is_patch(patch, border, available) {
+    chain.pieces_are_reduced(patch, unit.scale)
+    prove every at in 0..pieces.size {
+      measurement.units_around(pieces[at].cell, unit.scale) == 0
+    } by {
+      weight_of_piece(pieces, at)
+      zero_around_used_cell(
+        measurement,
+        pieces,
+        available,
+        AnyCell { vertices: pieces[at].cell },
+        unit.scale,
+      )
+    }
+
+    weights_alternate(readings)
+    total_on_boundary(border.pieces(unit.scale), pieces, face => weight_in(readings, face))
+  }
+}
+
+proof fn zero_around_used_cell<V: Key + Copy + Owned>(
+  measurement: Measurement<V>,
+  pieces: [Piece<V>],
+  available: [List<V>],
+  used: AnyCell<V>,
+  scale: Int,
+) {
+  require uses_only(pieces, available), weight_in(pieces, used.vertices) != 0
+  require every cell in available { measurement.units_around(cell, scale) == 0 }
+  claim measurement.units_around(used.vertices, scale) == 0
+
+  if available.find_where(cell => sign_between(cell, used.vertices) != 0) is some(at) {
+    zero_around_any_order(measurement.pieces(scale), available[at], used.vertices)
+  }
+}
 
 proof fn given_by_numbers<V: Key + Copy + Owned>(set: CellSet<V>, cell: AnyCell<V>) {
   spec numbers = set.numbering.numbered(cell.vertices)

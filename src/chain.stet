@@ -340,7 +340,11 @@ pub fn Chain.map_vertices<V: Key + Copy + Owned, W: Key + Copy + Owned, E>(
 }
 
 // The number of cells whose weight isn't zero.
-pub fn Chain.size(self) -> Int { @sum.weights.size }
+pub fn Chain.size(self) -> Int {
+  claim every unit: Unit { result == @pieces(unit.scale).size }
+
+  @sum.weights.size
+}
 
 pub fn Chain.is_zero(self) -> Bool {
   claim every unit: Unit {

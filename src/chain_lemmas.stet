@@ -2,7 +2,7 @@
 part of chain
 
 import ./alternating { AnyCell, sign_between, sign_flips, sign_from_ascending, sign_is_symmetric }
-import ./incidence { incidence, same_around }
+import ./incidence { incidence }
 
 spec fn by_numbers<V: Key + Copy + Owned>(probe: Probe<V>, numbering: Numbering<V>) -> Probe<Int> {
   Probe { cell: numbering.numbered(probe.cell), scale: probe.scale }
@@ -41,7 +41,7 @@ proof fn unknown_vertex_has_no_weight<V: Key + Copy + Owned>(chain: Chain<V>, pr
   }
 }
 
-proof fn pieces_are_reduced<V: Key + Copy + Owned>(chain: Chain<V>, scale: Int) {
+internal proof fn pieces_are_reduced<V: Key + Copy + Owned>(chain: Chain<V>, scale: Int) {
   require chain.is_whole_at(scale)
   claim is_reduced(chain.pieces(scale))
 

@@ -121,7 +121,3 @@ proof fn weight_apart<V: Key>(pieces: [Piece<V>], cell: [V], other: [V]) {
   sign_alternates(other)
   set_apart(pieces, cell, each => sign_between(each, other))
 }
-
-pub proof fn total_of_both<V: Key>(left: [Piece<V>], right: [Piece<V>], value: fn([V]) -> Int) {
-  claim total(left + right, value) == total(left, value) + total(right, value)
-}

@@ -1,10 +1,12 @@
 // Laws about several calls, each as a function that makes them. Nothing imports this module. It's
 // only here for its proofs, which are for vertices of type Int and of type Text.
 import ./alternating { AnyCell }
+import ./cell_set { CellSet, Filling, is_patch, refusal_leaves_no_patch }
 import ./chain { Chain }
 import ./formal_sums { same_weights, weight_in }
 import ./merges { moved, moving_keeps_boundary }
 import ./fraction { Fraction }
+import ./measurement { Measurement }
 import ./parity { swap_flips, swapped }
 import ./stokes { second_boundary_cancels }
 import ./units { Unit }
@@ -49,7 +51,7 @@ fn weights_around_swap<V: Key + Copy + Owned>(
 }
 
 // Merging vertices and then taking the boundary gives the same as taking the boundary and then
-// merging. A chain has finitely many vertices, so a Map can stand for any function of them.
+// merging.
 fn merges_around_boundary<V: Key + Copy + Owned, W: Key + Copy + Owned>(
   chain: Chain<V>,
   image: fn(V) -> W,
@@ -78,15 +80,47 @@ fn merges_around_boundary<V: Key + Copy + Owned, W: Key + Copy + Owned>(
   merged_first == merged_last
 }
 
-// A generic function is proved for the types that it's called with.
-pub fn laws_for_numbers(chain: Chain<Int>, cell: [Int], i: Int, j: Int, images: Map<Int, Int>) {
-  _ = boundary_of_boundary(chain)
-  if 0 <= i < j < cell.size { _ = weights_around_swap(chain, cell, i, j) }
-  _ = merges_around_boundary(chain, vertex => images.get(vertex) else vertex)
+// A border that the listed cells can fill is never refused.
+fn fill_with_known_patch<V: Key + Copy + Owned>(
+  available: [List<V>],
+  border: Chain<V>,
+  _patch: Chain<V>,
+) -> Filling<V> {
+  claim if is_patch(_patch, border, available) { result is :patch(_) }
+
+  filling = CellSet.of(available).fill(border)
+  proof if filling is :hole(measurement) | :not_closed(measurement) {
+    refusal_leaves_no_patch(measurement, _patch, border, available)
+  }
+
+  filling
 }
 
-pub fn laws_for_names(chain: Chain<Text>, cell: [Text], i: Int, j: Int, images: Map<Text, Text>) {
+// A generic function is proved for the types and closures that it's called with, so the rest of
+// this file makes every call. A chain has finitely many vertices, so a Map can stand for any merge.
+pub data Inputs<V: Key + Copy + Owned> {
+  chain: Chain<V>,
+  other: Chain<V>,
+  cell: List<V>,
+  swap: (Int, Int),
+  weight: Fraction,
+  images: Map<V, V>,
+  available: List<List<V>>,
+}
+
+pub fn laws_for_numbers(inputs: Inputs<Int>) { make_every_call(inputs) }
+
+pub fn laws_for_names(inputs: Inputs<Text>) { make_every_call(inputs) }
+
+fn make_every_call<V: Key + Copy + Owned>(inputs: Inputs<V>) {
+  Inputs { chain, other, cell, swap: (i, j), weight, images, available } = inputs
   _ = boundary_of_boundary(chain)
   if 0 <= i < j < cell.size { _ = weights_around_swap(chain, cell, i, j) }
-  _ = merges_around_boundary<Text, Text>(chain, vertex => images.get(vertex) else vertex)
+  _ = merges_around_boundary<V, V>(chain, vertex => images.get(vertex) else vertex)
+  _ = fill_with_known_patch(available, chain, other)
+
+  _ = Chain.cell(cell, weight).sub(Chain.ring(cell))
+  var measurement = Measurement<V>.zero()
+  measurement.set(cell, weight)
+  _ = measurement.terms()
 }

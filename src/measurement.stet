@@ -12,7 +12,7 @@ import ./units {
 }
 
 // Readings flip their sign with a cell's orientation just as weights do, so a chain holds them.
-pub type Measurement<V: Key + Copy + Owned> { readings: Chain<V> }
+pub type Measurement<V: Key + Copy + Owned> { internal readonly readings: Chain<V> }
 
 Measurement is Equal
 

@@ -1,6 +1,6 @@
 // What merging vertices does to a sum, and why it can be done before or after taking a boundary.
 import ./alternating { AnyCell, is_alternating, sign_alternates, sign_between, sign_flips }
-import ./formal_sums { Piece, same_totals, same_weights, total, weight_in }
+import ./formal_sums { Piece, same_totals, same_weights, weight_in }
 import ./incidence { around, around_alternates, incidence, same_around }
 import ./parity { swapped }
 import ./stokes { boundary_weight, is_boundary, total_on_boundary }

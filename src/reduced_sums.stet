@@ -1,6 +1,6 @@
 // Sums that have each cell once, as a stored chain does, and why two of them can be compared by
 // looking up the cells of just one.
-import ./alternating { AnyCell, sign_between, sign_is_symmetric, signs_multiply }
+import ./alternating { AnyCell, sign_between, signs_multiply }
 import ./formal_sums { Piece, same_weights, weight_after_reordering, weight_in }
 
 pub spec fn is_reduced<V: Key>(pieces: [Piece<V>]) -> Bool {

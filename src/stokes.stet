@@ -2,9 +2,7 @@
 import ./alternating {
   AnyCell, is_alternating, reordering, repeat_is_zero, sign_alternates, sign_between,
 }
-import ./formal_sums {
-  Piece, same_totals, same_weights, total, total_of_both, weight_in, weights_alternate,
-}
+import ./formal_sums { Piece, same_totals, total, weight_in, weights_alternate }
 import ./parity { has_no_repeats }
 import ./incidence {
   around, around_alternates, faces_of_faces_cancel, incidence, over_faces, sign_at,

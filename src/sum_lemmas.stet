@@ -1,11 +1,9 @@
 // Why a cell's weight can be looked up by one key, and a unit to count any sum in.
 part of sums
 
-import ./alternating { AnyCell, sign_from_ascending }
-import ./formal_sums { weight_in }
+import ./alternating { sign_from_ascending }
 import ./parity { parity }
-import ./stokes { boundary_weight, is_boundary, second_boundary_cancels }
-import ./units { common_scale, whole_at_common_scale }
+import ./units { common_scale, whole_at_common_scale, whole_at_multiple }
 
 // Every sum can be counted in some unit, so claims about such units leave no sum out.
 pub spec fn Sum.common_scale(self) -> Int {
@@ -17,6 +15,16 @@ pub spec fn Sum.common_scale(self) -> Int {
   }
 
   common_scale(weights)
+}
+
+// So several sums can be counted in one unit, by multiplying their scales.
+pub proof fn Sum.whole_at_multiple(self, scale: Int, times: Int) {
+  require @is_whole_at(scale), times > 0
+  claim @is_whole_at(scale * times)
+
+  prove every _, weight in @weights { is_whole_at(weight, scale * times) } by {
+    whole_at_multiple(weight, scale, times)
+  }
 }
 
 proof fn answer_is_stored(sum: Sum, probe: Probe<Int>, key: List<Int>) {

@@ -4,7 +4,6 @@ part sum_lemmas
 
 import ./alternating { sign_after_sorting, sign_between }
 import ./cells { is_below }
-import ./formal_sums { Piece }
 import ./fraction { Fraction }
 import ./incidence { incidence, over_faces }
 import ./parity { is_ascending }

@@ -79,6 +79,13 @@ pub proof fn units_of_equal(a: Fraction, b: Fraction, scale: Int) {
   claim a.equals(b.top(), b.bottom()) == (units(a, scale) == units(b, scale))
 }
 
+pub proof fn whole_at_multiple(weight: Fraction, scale: Int, times: Int) {
+  require is_whole_at(weight, scale)
+  claim is_whole_at(weight, scale * times)
+
+  counted(weight, scale * times, units(weight, scale) * times)
+}
+
 // A scale at which all of the weights are whole.
 pub spec fn common_scale(weights: [Fraction]) -> Int {
   claim result > 0
