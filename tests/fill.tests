@@ -59,6 +59,16 @@ test "a tetrahedron fills its surface, but doesn't make its triangles available"
   expect available.fill(Numbered.ring([0, 1, 2])) is :hole(_)
 }
 
+test "a difference far too small for a float decides between a patch and a hole" {
+  most = Fraction(Int.max_value())
+  (huge, tiny) = (most.mul(most).mul(Fraction(1, 3)), Fraction(1, Int.max_value()))
+  (inner, outer) = (Numbered.ring([0, 1, 2]), Numbered.ring([3, 4, 5]))
+  border = outer.sub(inner).scale(huge)
+  :patch(patch) = CellSet.of(band).fill(border) else panic("the band lies between them")
+  expect patch.size() == 6 and patch.terms().all(term => term.weight == huge)
+  expect CellSet.of(band).fill(border.add(inner.scale(tiny))) is :hole(_)
+}
+
 test "no cells fill only the empty border" {
   expect CellSet<Int>.of([]).fill(Numbered.zero()) == :patch(Numbered.zero())
   expect CellSet<Int>.of([]).fill(Numbered.ring([0, 1, 2])) is :hole(_)
