@@ -96,7 +96,6 @@ pub proof fn sign_with_itself<V: Key>(cell: [V]) {
   claim sign_between(cell, cell) == if has_no_repeats(cell) { 1 } else { 0 }
 
   if has_no_repeats(cell) {
-    prove every at in 0..cell.size { positions(cell, cell)[at] == at }
     ascending_is_even(positions(cell, cell))
   } else {
     zero_means_repeat(positions(cell, cell))
@@ -154,8 +153,6 @@ proof fn comes_later<V: Key>(cell: [V], other: [V], at: Int) {
 
   permutation_count_of(cell, other, other[at])
   prove cell == cell[..at] + cell[at..], other == other[..at] + other[at..]
-  prove other[at..].count_of(other[at]) > 0
-  prove cell[at..].count_of(other[at]) > 0
 }
 
 pub proof fn sign_is_symmetric<V: Key>(cell: [V], other: [V]) {
@@ -163,14 +160,9 @@ pub proof fn sign_is_symmetric<V: Key>(cell: [V], other: [V]) {
   claim (sign_between(cell, other) != 0) == (is_permutation(cell, other) and has_no_repeats(cell))
 
   if is_permutation(cell, other) {
-    sign_alternates(cell)
     sign_alternates(other)
     sign_with_itself(cell)
-    sign_with_itself(other)
-    permutation_distinct(cell, other, vertex => vertex)
     reordering<V>(each => sign_between(each, cell), cell, other)
-    repeat_is_zero<V>(each => sign_between(each, cell), other)
-    repeat_is_zero<V>(each => sign_between(each, other), cell)
   }
 }
 
@@ -191,10 +183,8 @@ pub proof fn sign_from_ascending(stored: [Int], cell: [Int], key: [Int]) {
   claim sign_between(stored, cell) == if stored == key { parity(cell) } else { 0 }
   claim parity(stored) == 1
 
-  sign_is_symmetric(stored, cell)
   ascending_is_even(stored)
   if is_permutation(stored, cell) {
-    parity_alternates()
     reordering<Int>(each => parity(each), cell, stored)
     if parity(cell) != 0 { permutation_sorted(stored, key, (a, b) => a < b) }
   }
@@ -206,21 +196,8 @@ pub proof fn sign_after_sorting(cell: [Int], key: [Int], other: [Int]) {
 
   sign_alternates(other)
   reordering<Int>(each => sign_between(each, other), cell, key)
-  sign_is_symmetric(cell, key)
   zero_means_repeat(cell)
   if parity(cell) != 0 { sign_from_ascending(key, cell, key) }
-}
-
-proof fn parity_alternates() {
-  claim is_alternating<Int>(each => parity(each))
-
-  prove every cell: AnyCell<Int> {
-    every at in 1..cell.vertices.size {
-      parity(swapped(cell.vertices, at - 1, at)) == -parity(cell.vertices)
-    }
-  } by {
-    swap_flips(cell.vertices, at - 1, at)
-  }
 }
 
 // Cells compare in the same way after each vertex is replaced with its position in a list.

@@ -2,8 +2,7 @@
 part cell_set_lemmas
 
 import ./alternating {
-  AnyCell, sign_after_sorting, sign_between, sign_from_ascending, sign_is_symmetric,
-  sign_with_itself,
+  AnyCell, sign_after_sorting, sign_between, sign_from_ascending, sign_with_itself,
 }
 import ./cells { is_below }
 import ./chain { Chain, Term }
@@ -16,7 +15,7 @@ import ./parity { is_ascending, zero_means_repeat }
 import ./solver { Solver }
 import ./stokes { is_boundary, total_on_boundary, zero_around_any_order }
 import ./sums { Probe, Sum }
-import ./units { Unit, has_units, units, units_of_zero }
+import ./units { Unit }
 
 // The solver has a column for each cell's boundary and a row for each face, in these sets' orders.
 pub type CellSet<V: Key + Copy + Owned> {
@@ -178,15 +177,7 @@ fn CellSet.has_cells_of(self, patch: Chain<V>) -> Bool {
 fn CellSet.is_refuted(self, border: Chain<V>, measurement: Measurement<V>) -> Bool {
   claim if result { is_refusal(measurement, border, @given.cells) }
 
-  total = measurement.total(border)
-  prove every unit: Unit {
-    square = unit.scale * unit.scale
-    if unit.scale > 0 and total.top() != 0 { not has_units(total, square, 0) }
-  } by {
-    units_of_zero(total, unit.scale * unit.scale)
-  }
-
-  not total.is_zero() and @is_zero_around_cells(measurement)
+  not measurement.total(border).is_zero() and @is_zero_around_cells(measurement)
 }
 
 fn CellSet.is_zero_around_cells(self, measurement: Measurement<V>) -> Bool {
@@ -209,11 +200,6 @@ fn CellSet.is_zero_around_cells(self, measurement: Measurement<V>) -> Bool {
 
     total = measurement.total_around(@numbering.vertices_of(@cells.key_at(at)))
     if not total.is_zero() { return false }
-    prove every unit: Unit {
-      if unit.scale > 0 { units(total, unit.scale) == 0 }
-    } by {
-      units_of_zero(total, unit.scale)
-    }
   }
 
   true

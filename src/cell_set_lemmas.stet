@@ -16,6 +16,8 @@ internal proof fn refusal_leaves_no_patch<V: Key + Copy + Owned>(
 
   (a, b, c) =
     (patch.sum.common_scale(), border.sum.common_scale(), measurement.readings.sum.common_scale())
+
+  // All three can be counted in the product of their scales.
   patch.sum.whole_at_multiple(a, b * c)
   border.sum.whole_at_multiple(b, a * c)
   measurement.readings.sum.whole_at_multiple(c, a * b)
@@ -39,6 +41,7 @@ proof fn no_patch_in_unit<V: Key + Copy + Owned>(
     prove every at in 0..pieces.size {
       measurement.units_around(pieces[at].cell, unit.scale) == 0
     } by {
+      // A stored cell has a weight, so it has to be an available one.
       weight_of_piece(pieces, at)
       zero_around_used_cell(
         measurement,
@@ -81,10 +84,6 @@ proof fn given_by_numbers<V: Key + Copy + Owned>(set: CellSet<V>, cell: AnyCell<
     sign_between(set.numbering.named(key), cell.vertices) == sign_between<Int>(key, numbers)
   } by {
     set.numbering.keeps_signs(key, cell.vertices)
-  }
-
-  prove every key in set.cells { not numbers.has(-1) or sign_between<Int>(key, numbers) == 0 } by {
-    sign_is_symmetric<Int>(key, numbers)
   }
 }
 
@@ -137,13 +136,8 @@ proof fn kept_cells_cover_given<V: Key + Copy + Owned>(
   prove every cell in set.given.cells { measurement.units_around(cell, scale) == 0 } by {
     sign_with_itself(cell)
     zero_around_any_order(measurement.pieces(scale), cell, cell)
-    given_is_held(set, AnyCell { vertices: cell })
     prove every key in set.cells { sign_between(set.numbering.named(key), cell) == 0 } by {
       zero_around_any_order(measurement.pieces(scale), set.numbering.named(key), cell)
     }
   }
-}
-
-proof fn given_is_held<V: Key + Copy + Owned>(set: CellSet<V>, cell: AnyCell<V>) {
-  claim is_among(set.given.cells, cell.vertices) == holds(set.cells, set.numbering, cell.vertices)
 }

@@ -1,12 +1,12 @@
 // A cell is a list of vertex numbers. Its orders fall into two orientations, and swapping any two
 // vertices goes from one to the other. The order that's stored is the ascending one.
-import ./parity { has_no_repeats, is_ascending, parity, passing, zero_means_repeat }
+import ./parity { has_no_repeats, is_ascending, parity, passing }
 
 // Returns 1 if the vertices are oriented as their ascending order is, and -1 if they're oriented
 // the other way. Returns 0 if a vertex is repeated, since such a cell is its own reverse.
 pub fn orientation(vertices: [Int]) -> Int {
   claim result == parity(vertices)
-  claim (result != 0) == has_no_repeats(vertices) by { zero_means_repeat(vertices) }
+  claim (result != 0) == has_no_repeats(vertices)
 
   var sign = 1
   for at, vertex in vertices { sign *= sign_after(vertices[..at], vertex) }

@@ -9,8 +9,8 @@ import ./reduced_sums { compare_one_way, is_part_of, is_reduced }
 import ./stokes { boundary_weight, is_boundary }
 import ./sums { Probe, Sum }
 import ./units {
-  Unit, counted, has_units, is_whole_at, units, units_of_equal, units_of_product, units_of_signed,
-  units_of_sum, units_of_zero,
+  Unit, has_units, is_whole_at, units, units_of_equal, units_of_product, units_of_signed,
+  units_of_sum,
 }
 
 pub type Chain<V: Key + Copy + Owned> {
@@ -31,8 +31,9 @@ pub Chain<V> is Equal {
         result == same_weights(@pieces(unit.scale), other.pieces(unit.scale))
       }
     } by {
-      pieces_are_reduced(self, unit.scale)
+      // Neither chain stores a cell twice, so equal sizes leave `other` no room for another.
       pieces_are_reduced(other, unit.scale)
+      pieces_are_reduced(self, unit.scale)
       compare_one_way(@pieces(unit.scale), other.pieces(unit.scale))
     }
 
@@ -48,12 +49,6 @@ fn Chain.is_part_of(self, other: Chain<V>) -> Bool {
   }
 
   for at in 0..@size() {
-    invariant every unit: Unit {
-      if @is_whole_at(unit.scale) and other.is_whole_at(unit.scale) {
-        is_part_of(@pieces(unit.scale)[..at], other.pieces(unit.scale))
-      }
-    }
-
     if not other.has_weight(@cell_at(at), @weight_at(at)) { return false }
   }
 
@@ -135,18 +130,7 @@ pub fn Chain.path(vertices: [V]) -> Chain<V> {
   }
 
   var path = Chain<V>.zero()
-  for end in 1..vertices.size {
-    invariant every probe: Probe<V> {
-      if probe.scale > 0 {
-        path.answers(
-          probe,
-          probe.scale * crossings(vertices[..min(end, vertices.size)], probe.cell),
-        )
-      }
-    }
-
-    path.add_edge(vertices[end - 1..=end])
-  }
+  for end in 1..vertices.size { path.add_edge(vertices[end - 1..=end]) }
 
   path
 }
@@ -175,9 +159,7 @@ fn Chain.add_edge(edit self, ends: [V]) {
   }
 
   one = Fraction(1)
-  prove every probe: Probe<V> { has_units(one, probe.scale, probe.scale) } by {
-    counted(one, probe.scale, probe.scale)
-  }
+  prove every probe: Probe<V> { has_units(one, probe.scale, probe.scale) }
 
   @add_cell(ends, one)
 }
@@ -318,7 +300,6 @@ pub fn Chain.map_vertices<V: Key + Copy + Owned, W: Key + Copy + Owned, E>(
     cell = @sum.weights.key_at(at)
     var vertices = List<W>()
     for corner, number in cell {
-      invariant @are_images(images, image)
       invariant identical(vertices, @numbering.named(cell)[..corner].map(image))
 
       vertices.push(images.get_or_insert_by(number, () => image(@numbering.vertex(number))))
@@ -367,7 +348,6 @@ pub fn Chain.weight(self, vertices: [V]) -> Fraction {
     probe = Probe { cell: vertices, scale: unit.scale }
     answer_by_numbers(self, @numbering, probe)
     unknown_vertex_has_no_weight(self, probe)
-    units_of_zero(result, unit.scale)
   }
 
   @sum.weight(@numbering.find(vertices) else return Fraction(0))
@@ -503,7 +483,8 @@ fn Chain.cell_at(self, at: Int) -> List<V> {
 
 fn Chain.weight_at(self, at: Int) -> read Fraction { @sum.weights.value_at(at) }
 
-// The claims above are written in terms of these definitions.
+// The claims above are written in terms of these definitions. Each holds for every scale that makes
+// its inputs whole, and `Sum.common_scale` shows that there always is one.
 
 // What a chain means: its stored cells over the caller's vertices, in units of 1/scale.
 internal spec fn Chain.pieces(self, scale: Int) -> [Piece<V>] {

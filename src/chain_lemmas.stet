@@ -1,7 +1,7 @@
 // Why a chain's weights don't depend on how its vertices were numbered.
 part of chain
 
-import ./alternating { AnyCell, sign_between, sign_flips, sign_from_ascending, sign_is_symmetric }
+import ./alternating { AnyCell, sign_between, sign_flips, sign_from_ascending }
 import ./incidence { incidence }
 
 spec fn by_numbers<V: Key + Copy + Owned>(probe: Probe<V>, numbering: Numbering<V>) -> Probe<Int> {
@@ -35,8 +35,6 @@ proof fn unknown_vertex_has_no_weight<V: Key + Copy + Owned>(chain: Chain<V>, pr
   if numbers.has(-1) {
     prove every entry in chain.sum.weights.entry_list() {
       sign_between<Int>(entry.key, numbers) == 0
-    } by {
-      sign_is_symmetric<Int>(entry.key, numbers)
     }
   }
 }
@@ -46,9 +44,6 @@ internal proof fn pieces_are_reduced<V: Key + Copy + Owned>(chain: Chain<V>, sca
   claim is_reduced(chain.pieces(scale))
 
   (pieces, entries) = (chain.pieces(scale), chain.sum.weights.entry_list())
-  prove every i in 0..pieces.size { pieces[i].count != 0 } by {
-    units_of_zero(entries[i].value, scale)
-  }
 
   prove every i in 0..pieces.size {
     every j in 0..pieces.size { sign_between(pieces[i].cell, pieces[j].cell) == Int(i == j) }
@@ -56,7 +51,6 @@ internal proof fn pieces_are_reduced<V: Key + Copy + Owned>(chain: Chain<V>, sca
     chain.numbering.keeps_signs(entries[i].key, pieces[j].cell)
     chain.numbering.keeps_signs(entries[j].key, pieces[j].cell)
     sign_from_ascending(entries[i].key, entries[j].key, entries[j].key)
-    sign_from_ascending(entries[j].key, entries[j].key, entries[j].key)
   }
 }
 
@@ -75,6 +69,8 @@ proof fn boundary_by_vertices<V: Key + Copy + Owned>(
       == boundary_weight(whole.pieces(scale), face.vertices)
   } by {
     answer_by_numbers(border, whole.numbering, Probe { cell: face.vertices, scale })
+
+    // Both sides are then about the numbered sums, where they're known to agree.
     boundary_by_numbers(whole, Probe { cell: face.vertices, scale })
   }
 }
@@ -108,7 +104,6 @@ proof fn all_answers<V: Key + Copy + Owned>(chain: Chain<V>, pieces: [Piece<V>],
 
   claim chain.is_whole_at(scale) and same_weights(chain.pieces(scale), pieces)
 
-  prove chain.answers(Probe<V> { cell: [], scale }, weight_in(pieces, []))
   prove every cell: AnyCell<V> {
     weight_in(chain.pieces(scale), cell.vertices) == weight_in(pieces, cell.vertices)
   } by {

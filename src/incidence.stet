@@ -41,10 +41,7 @@ pub proof fn same_around<V: Key, W: Key>(
 pub proof fn faces_of_faces_cancel<V: Key>(cell: [V], value: fn([V]) -> Int) {
   claim around(cell, face => around(face, value)) == 0
 
-  if cell.size > 1 {
-    all_pairs(cell, cell.size, value)
-    if cell.size > 2 { pairs_cancel(cell, cell.size, value) }
-  }
+  if cell.size > 2 { pairs_cancel(cell, cell.size, value) }
 }
 
 // The part of that double sum that leaves out one of the first `outer` vertices, and then one of
@@ -53,14 +50,6 @@ spec fn over_pairs<V: Key>(cell: [V], outer: Int, inner: Int, value: fn([V]) -> 
   if outer <= 0 or outer > cell.size { return 0 }
   last = sign_at(outer - 1) * over_faces(cell.without(outer - 1), inner, value)
   over_pairs(cell, outer - 1, inner, value) + last
-}
-
-proof fn all_pairs<V: Key>(cell: [V], outer: Int, value: fn([V]) -> Int) {
-  require 0 <= outer <= cell.size
-  claim over_faces(cell, outer, face => around(face, value))
-    == if cell.size > 2 { over_pairs(cell, outer, cell.size - 1, value) } else { 0 }
-
-  if outer > 0 { all_pairs(cell, outer - 1, value) }
 }
 
 proof fn pairs_cancel<V: Key>(cell: [V], count: Int, value: fn([V]) -> Int) {

@@ -3,8 +3,8 @@
 import ./alternating { AnyCell }
 import ./cell_set { CellSet, Filling, is_patch, refusal_leaves_no_patch }
 import ./chain { Chain }
-import ./formal_sums { same_weights, weight_in }
-import ./merges { moved, moving_keeps_boundary }
+import ./formal_sums { weight_in }
+import ./merges { moving_keeps_boundary }
 import ./fraction { Fraction }
 import ./measurement { Measurement }
 import ./parity { swap_flips, swapped }
@@ -18,7 +18,6 @@ fn boundary_of_boundary<V: Key + Copy + Owned>(chain: Chain<V>) -> Chain<V> {
   once = chain.boundary()
   twice = once.boundary()
   spec unit = Unit { scale: chain.sum.common_scale() }
-  prove once.is_whole_at(unit.scale) and twice.is_whole_at(unit.scale)
   prove every part: AnyCell<V> { weight_in(twice.pieces(unit.scale), part.vertices) == 0 } by {
     second_boundary_cancels(chain.pieces(unit.scale), once.pieces(unit.scale), part.vertices)
   }
@@ -62,8 +61,6 @@ fn merges_around_boundary<V: Key + Copy + Owned, W: Key + Copy + Owned>(
   (merged_first, merged_last) = (merged.boundary(), border.map_vertices(image))
   spec unit = Unit { scale: chain.sum.common_scale() }
   spec scale = unit.scale
-  prove merged.is_whole_at(scale)
-    and same_weights(merged.pieces(scale), moved(chain.pieces(scale), image))
   prove every face: AnyCell<W> {
     weight_in(merged_first.pieces(scale), face.vertices)
       == weight_in(merged_last.pieces(scale), face.vertices)

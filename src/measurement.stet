@@ -58,8 +58,6 @@ pub fn Measurement.set(edit self, vertices: [V], reading: Fraction) {
             == sign * units(reading, probe.scale))
     }
   } by {
-    unit = Unit { scale: probe.scale }
-    prove has_units(held, unit.scale, weight_in(@pieces(unit.scale), vertices))
     units_of_difference(reading, held, change, probe.scale)
     if sign_between(vertices, probe.cell) != 0 {
       weight_after_reordering(@pieces(probe.scale), vertices, probe.cell)

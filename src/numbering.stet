@@ -75,8 +75,6 @@ pub proof fn Numbering.keeps_signs(self, numbers: [Int], other: [V]) {
   claim @numbered(@named(numbers)) == numbers
   claim sign_between(@named(numbers), other) == sign_between(numbers, @numbered(other))
 
-  prove @numbered(@named(numbers)) == numbers
-
   renaming_keeps_signs(@named(numbers), other, @known())
 }
 
@@ -88,7 +86,6 @@ pub proof fn Numbering.keeps_incidence(self, numbers: [Int], face: [V]) {
   prove every at in 0..numbers.size {
     sign_between(cell.without(at), face) == sign_between(numbers.without(at), face_numbers)
   } by {
-    prove cell.without(at) == @named(numbers.without(at))
     @keeps_signs(numbers.without(at), face)
   }
 

@@ -13,9 +13,6 @@ pub spec fn is_reduced<V: Key>(pieces: [Piece<V>]) -> Bool {
 pub proof fn weight_of_piece<V: Key>(pieces: [Piece<V>], at: Int) {
   require is_reduced(pieces), 0 <= at < pieces.size
   claim weight_in(pieces, pieces[at].cell) == pieces[at].count
-
-  cell = pieces[at].cell
-  sum_differs_at(pieces, at, piece => piece.count * sign_between(piece.cell, cell), _ => 0)
 }
 
 pub spec fn is_part_of<V: Key>(left: [Piece<V>], right: [Piece<V>]) -> Bool {
@@ -27,8 +24,6 @@ pub proof fn compare_one_way<V: Key>(left: [Piece<V>], right: [Piece<V>]) {
   claim same_weights(left, right) == (left.size == right.size and is_part_of(left, right))
 
   if same_weights(left, right) {
-    same_is_part(left, right)
-    same_is_part(right, left)
     pair_up(left, right)
     pair_up(right, left)
   } else if left.size == right.size and is_part_of(left, right) {
@@ -37,16 +32,6 @@ pub proof fn compare_one_way<V: Key>(left: [Piece<V>], right: [Piece<V>]) {
     } by {
       same_on_cell(left, right, cell.vertices)
     }
-  }
-}
-
-proof fn same_is_part<V: Key>(left: [Piece<V>], right: [Piece<V>]) {
-  require is_reduced(left), same_weights(left, right)
-  claim is_part_of(left, right)
-
-  prove every at in 0..left.size { weight_in(right, left[at].cell) == left[at].count } by {
-    weight_of_piece(left, at)
-    formal_sums.same_weight_on(left, right, AnyCell { vertices: left[at].cell })
   }
 }
 
@@ -73,7 +58,6 @@ proof fn pair_up<V: Key>(left: [Piece<V>], right: [Piece<V>]) {
     }
   }
 
-  prove every i in 0..left.size { place(right, left[i].cell) >= 0 }
   prove every i in 0..left.size {
     every j in 0..i { place(right, left[i].cell) != place(right, left[j].cell) }
   } by {

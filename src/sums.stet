@@ -142,7 +142,7 @@ pub fn Sum.scale(self, factor: Fraction) -> Sum {
       }
     }
 
-    weight = @weights.value_at(at)
+    (cell, weight) = (@weights.key_at(at), @weights.value_at(at))
     product = weight.mul(factor)
     prove every probe: Probe<Int> {
       if is_whole_at(weight, probe.scale) {
@@ -152,7 +152,15 @@ pub fn Sum.scale(self, factor: Fraction) -> Sum {
       units_of_scaled(weight, factor, product, probe.scale)
     }
 
-    scaled.add_ascending(copy @weights.key_at(at), product)
+    // The invariant's proof is slow without this.
+    prove every probe: Probe<Int> {
+      if is_whole_at(weight, probe.scale) {
+        probe.finer(factor.bottom()).share(cell, product)
+          == factor.top() * probe.share(cell, weight)
+      }
+    }
+
+    scaled.add_ascending(copy cell, product)
   }
 
   scaled
@@ -209,8 +217,6 @@ fn Sum.add_faces(edit self, cell: [Int], weight: Fraction) {
         is_whole_at(signed, probe.scale)
           and units(signed, probe.scale) == sign * units(weight, probe.scale)
       }
-    } by {
-      units_of_signed(weight, sign, signed, probe.scale)
     }
 
     @add_ascending(cells.face(cell, opposite), signed)

@@ -23,7 +23,7 @@ pub spec fn has_units(weight: Fraction, scale: Int, count: Int) -> Bool {
   is_whole_at(weight, scale) and units(weight, scale) == count
 }
 
-pub proof fn counted(weight: Fraction, scale: Int, count: Int) {
+proof fn counted(weight: Fraction, scale: Int, count: Int) {
   require weight.equals(count, scale)
   claim is_whole_at(weight, scale) and units(weight, scale) == count
 }
