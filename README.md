@@ -54,16 +54,25 @@ A `Fraction` is made by `Fraction(3)`, `Fraction(3, 4)`, `from_float` or `from_b
 On shuffled meshes, grids and sensor networks of a million cells, `CellSet.of` took 3 to 9 seconds and about 1 GB, and `fill` took under 3 seconds. Random triangles with no geometry can be far slower, since the matrix fills in and its fractions grow: 5,000 took 3 seconds, and 8,450 took 33. To time these, build bench/main.stet and run it with arguments such as `torus 708`.
 
 ## What's proved, checked and tested
-**Proved,** for calls that return, with vertices of type Int and Text:
-- The boundary of a boundary is exactly zero, and the weight that a boundary stores for each face is the signed total of the cells that it borders.
-- Swapping two of a cell's vertices flips the sign of the weight that a chain reports for it.
-- Adding, subtracting, multiplying and dividing fractions gives the exact answer, at any size.
+**Proved,** for calls that return, with vertices of type Int and Text, and cells of any dimension:
+- Making, adding, subtracting, scaling and merging chains gives every cell exactly the weight that it should have, and `Measurement.set` changes just one cell's reading.
+- `weight` and `reading` report those weights, and a chain's `terms` add up to it. Two chains are `==` exactly when all their weights agree, and `is_zero` and `is_closed` are exact too.
+- Swapping two of a cell's vertices flips its weight's sign. A face's weight in a boundary is the signed total of the cells that it borders, so shared borders cancel.
+- The boundary of a boundary is exactly zero, and merging before or after taking a boundary gives the same chain.
+- `total` and `total_around` are the exact sums of weight times reading.
+- A `CellSet` has exactly the cells that it was given, apart from those that repeat a vertex.
+- Adding, subtracting, multiplying, dividing and `compare` are exact on fractions of any size, and `is_whole` says whether the denominator is 1.
 
-**Checked on every call** of `fill`, which panics rather than return a wrong answer:
-- A patch has exactly the requested border as its boundary, and uses only available cells.
-- A refusal's measurement totals zero around every available cell, and something else along the border.
+The proofs about merging are for an `image` that looks each vertex up in a Map, which can be any Map from Int to Int or from Text to Text.
 
-**Only tested:**
-- Building, reading, adding, scaling, comparing and merging chains, and totaling measurements, mostly against a slow model. That includes that `weight` and `terms` report what's stored, and that merging keeps boundaries. The checks in `fill` rely on reading, comparing and totaling.
-- That a `CellSet` holds the cells that it was given, and that `fill` always reaches an answer that passes its checks.
-- That fractions are in lowest terms, which `==` relies on, and their conversions from and to floats.
+**Checked on every call** of `fill`, which panics rather than return a wrong answer. It's proved that no answer which breaks one of these rules gets past the checks:
+- A patch has exactly the requested border as its boundary, and uses only cells that were given to `CellSet.of`.
+- A refusal's measurement totals zero around each of those cells, and something else along the border. So a border that they can fill is never refused.
+
+**Only tested,** mostly against a slow model:
+- That `fill` always reaches an answer that passes its checks. Nothing is proved of the elimination, or that any call ends without a panic.
+- Merges that change the type of vertex, fail or have effects, and that `image` is called once for each vertex.
+- Printing, that `terms` turns each cell so that its weight is positive, and a measurement's `zero`, `terms` and `==`, which just call a chain's.
+- That fractions are in lowest terms, and their conversions from and to floats. A fraction's `==` and `is_whole` rely on lowest terms, but a chain's `==` and the checks in `fill` don't.
+
+To read the proofs, start with src/laws.stet and the definitions at the end of src/chain.stet. They describe a chain by the caller's own vertices, whatever numbers it gave them.
