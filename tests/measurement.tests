@@ -35,3 +35,17 @@ test "the total around a cell is the total along its boundary" (cell: Cell, read
   measurement = Measurement<Vertex>.of(chain_of(readings))
   expect measurement.total_around(cell) == measurement.total(Chain<Vertex>.cell(cell).boundary())
 }
+
+// The total grows to over 40,000 bits on the way. If each edge takes time that's quadratic in that,
+// the test runs out of steps.
+test "a long total whose readings have many denominators is quick and exact" {
+  half = 5000
+  var climb = Measurement<Int>.zero()
+  for at in 0..half {
+    climb.set([at, at + 1], Fraction(1, 500_000 + at))
+    climb.set([half + at, half + at + 1], Fraction(-1, 500_001 + at))
+  }
+
+  trail = Chain.path(List.filled_by(2 * half + 1, at => at))
+  expect climb.total(trail) == Fraction(half, 500_000 * (500_000 + half))
+}
