@@ -1,4 +1,5 @@
 import big { Integer }
+import random
 
 type NonZero = Int where it != 0
 
@@ -59,6 +60,31 @@ test "equal numbers are equal however they were reached" (x: Ratio, y: Ratio, z:
   expect a.add(b).add(c) == c.add(b).add(a)
   expect a.mul(b.add(c)) == a.mul(b).add(a.mul(c))
   expect b.is_zero() or a.mul(b).div(b) == a
+}
+
+type Operation = add | sub | mul | div
+
+fn Operation.apply(self, left: Fraction, right: Fraction) -> Fraction {
+  match self {
+    :add => left.add(right)
+    :sub => left.sub(right)
+    :mul => left.mul(right)
+    :div => left.div(right) else panic("the divisor isn't zero")
+  }
+}
+
+// Every total, weight and pivot comes from these operations. If one of them takes time that's
+// quadratic in the long fraction's 100,000 bits, the test runs out of steps.
+test "any operation on a long fraction and a short one is quick" {
+  (operation, is_long_first) = (each(Operation.all), each(true, false))
+  (top, bottom) = (Integer.from_int(6).pow(38_700), Integer.from_int(35).pow(19_500))
+  long = Fraction.from_big(top, bottom) else panic("it isn't zero")
+  var rng = random.new(1)
+  for _ in 0..1000 {
+    short = Fraction(1 + rng.below(1 << 40), 1 + rng.below(1 << 40))
+    (left, right) = if is_long_first { (long, short) } else { (short, long) }
+    expect operation.apply(left, right).compare(short) != 0
+  }
 }
 
 test "compare agrees with cross multiplication" (x: Ratio, y: Ratio) {
