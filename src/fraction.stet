@@ -142,8 +142,7 @@ pub fn Fraction.add(self, other: Fraction) -> Fraction {
     return reduce(i128(a) * d + i128(c) * b, i128(b) * d)
   }
 
-  numerator = @numerator().mul(other.denominator()).add(other.numerator().mul(@denominator()))
-  reduce_big(numerator, @denominator().mul(other.denominator()))
+  add_big(@numerator(), @denominator(), other.numerator(), other.denominator())
 }
 
 pub fn Fraction.sub(self, other: Fraction) -> Fraction {
@@ -159,7 +158,7 @@ pub fn Fraction.mul(self, other: Fraction) -> Fraction {
     return reduce(i128(a) * c, i128(b) * d)
   }
 
-  reduce_big(@numerator().mul(other.numerator()), @denominator().mul(other.denominator()))
+  multiply_big(@numerator(), @denominator(), other.numerator(), other.denominator())
 }
 
 // Returns none if `divisor` is zero.
@@ -174,7 +173,7 @@ pub fn Fraction.div(self, divisor: Fraction) -> Fraction? {
     return reduce(i128(a) * d, i128(b) * c)
   }
 
-  reduce_big(@numerator().mul(divisor.denominator()), @denominator().mul(divisor.numerator()))
+  multiply_big(@numerator(), @denominator(), divisor.denominator(), divisor.numerator())
 }
 
 // Returns -1, 0 or 1, as this is less than, equal to or greater than `other`.
@@ -205,9 +204,44 @@ fn reduce_big(numerator: Integer, denominator: Integer) -> Fraction {
   require not denominator.is_zero()
   claim result.equals(numerator.value(), denominator.value())
 
-  gcd = numerator.magnitude.gcd(denominator.magnitude)
-  common = Integer.from_sign_and_magnitude(denominator.negative, gcd)
-  from_lowest_terms(divide_exactly(numerator, common), divide_exactly(denominator, common))
+  (top, bottom, _) = cancel(numerator, denominator)
+  from_lowest_terms(top, bottom)
+}
+
+// A gcd takes quadratic time if both numbers are long. So the next two functions take fractions in
+// lowest terms, and cancel before they multiply (Knuth, TAOCP 4.5.1). A long fraction and a short
+// one then take linear time.
+
+// Returns a/b + c/d.
+fn add_big(a: Integer, b: Integer, c: Integer, d: Integer) -> Fraction {
+  require not b.is_zero(), not d.is_zero()
+  claim result.equals(a.value() * d.value() + c.value() * b.value(), b.value() * d.value())
+
+  // Only a factor that the denominators share can cancel with the new numerator.
+  (b_rest, d_rest, common) = cancel(b, d)
+  (top, common_rest, _) = cancel(a.mul(d_rest).add(c.mul(b_rest)), common)
+  from_lowest_terms(top, b_rest.mul(d_rest).mul(common_rest))
+}
+
+// Returns a/b times c/d.
+fn multiply_big(a: Integer, b: Integer, c: Integer, d: Integer) -> Fraction {
+  require not b.is_zero(), not d.is_zero()
+  claim result.equals(a.value() * c.value(), b.value() * d.value())
+
+  (a_rest, d_rest, _) = cancel(a, d)
+  (c_rest, b_rest, _) = cancel(c, b)
+  from_lowest_terms(a_rest.mul(c_rest), b_rest.mul(d_rest))
+}
+
+// Divides both numbers by their greatest common factor, and returns them and then that factor. It
+// has the sign of `bottom`, so what's left of that is positive.
+fn cancel(top: Integer, bottom: Integer) -> (Integer, Integer, Integer) {
+  require not bottom.is_zero()
+  claim result.0.value() * result.2.value() == top.value()
+  claim result.1.value() * result.2.value() == bottom.value()
+
+  common = Integer.from_sign_and_magnitude(bottom.negative, top.magnitude.gcd(bottom.magnitude))
+  (divide_exactly(top, common), divide_exactly(bottom, common), common)
 }
 
 // The library's gcd isn't proved, so this checks that it really divides.

@@ -73,6 +73,31 @@ fn Operation.apply(self, left: Fraction, right: Fraction) -> Fraction {
   }
 }
 
+type Power = Int where -40 <= it <= 40
+
+// With so few primes, two of these nearly always have factors to cancel.
+type Powers { factor: i8, of_primes: [Power; 4] }
+
+fn Powers.fraction(self) -> Fraction {
+  var top = Integer.from_int(@factor), bottom = Integer.from_int(1)
+  for at, prime in [2, 3, 7, 1_000_003] {
+    top = top.mul(Integer.from_int(prime).pow(max(@of_primes[at], 0)))
+    bottom = bottom.mul(Integer.from_int(prime).pow(max(-@of_primes[at], 0)))
+  }
+
+  Fraction.from_big(top, bottom) else panic("it isn't zero")
+}
+
+test "canceling early gives the same form as reducing at the end" (x: Powers, y: Powers) {
+  left = x.fraction()
+  for right in [y.fraction(), y.fraction().sub(left), left.neg()] {
+    (a, b, c, d) = (left.numerator(), left.denominator(), right.numerator(), right.denominator())
+    expect Fraction.from_big(a.mul(d).add(c.mul(b)), b.mul(d)) == left.add(right)
+    expect Fraction.from_big(a.mul(c), b.mul(d)) == left.mul(right)
+    expect Fraction.from_big(a.mul(d), b.mul(c)) == left.div(right)
+  }
+}
+
 // Every total, weight and pivot comes from these operations. If one of them takes time that's
 // quadratic in the long fraction's 100,000 bits, the test runs out of steps.
 test "any operation on a long fraction and a short one is quick" {
