@@ -13,6 +13,7 @@ fn main() -> u8 {
     "solid" => shapes.solid(side)
     "foam" => shapes.foam(side)
     "sensors" => shapes.sensors(side)
+    "cluster" => shapes.cluster(side)
     "tangle" => shapes.tangle(side)
     "pipes" => shapes.pipes(side)
     else => return usage()
@@ -34,8 +35,7 @@ fn main() -> u8 {
 }
 
 fn usage() -> u8 {
-  Log.line(
-    "usage: bench sheet|punctured|torus|solid|foam|sensors|tangle|pipes SIDE, with a SIDE of 3 or more"
-  )
+  Log.line("usage: bench SHAPE SIDE, with a SIDE of 3 or more")
+  Log.line("shapes: sheet, punctured, torus, solid, foam, sensors, cluster, tangle, pipes")
   2
 }

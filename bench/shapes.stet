@@ -66,6 +66,18 @@ pub fn sensors(side: Int) -> Shape {
   shuffled_with_some_border(cells)
 }
 
+// Sensors that all hear each other, and a loop through all of them, which has a patch.
+pub fn cluster(count: Int) -> Shape {
+  var cells = List<List<Int>>()
+  for third in 0..count {
+    for second in 0..third {
+      for first in 0..second { cells.push([first, second, third]) }
+    }
+  }
+
+  shuffled(cells, Chain.ring(List.filled_by(count, sensor => sensor)))
+}
+
 // Random triangles with no geometry, which is the worst case, and a loop that they fill.
 pub fn tangle(vertex_count: Int) -> Shape {
   var rng = random.new(3)

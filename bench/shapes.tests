@@ -16,7 +16,7 @@ test "a solid is filled by all of its tetrahedra" {
 }
 
 test "a patch is found among many redundant cells" {
-  for shape in [foam(8), sensors(20), tangle(80), pipes(60)] {
+  for shape in [foam(8), sensors(20), cluster(20), tangle(80), pipes(60)] {
     :patch(patch) = shape.fill() else panic("the border is a boundary")
     expect not patch.is_zero() and patch.boundary() == shape.border
   }

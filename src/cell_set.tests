@@ -1,3 +1,5 @@
+import random
+
 // `fill` is only as sure as its checks, so these try them on wrong answers.
 
 test "a patch with a cell that isn't available is caught" {
@@ -12,4 +14,28 @@ test "a measurement that shows nothing is caught" {
   expect available.is_refuted(border, Measurement.of(Chain<Int>.cell([1, 2])))
   expect not available.is_refuted(border, Measurement.of(Chain<Int>.cell([0, 1])))
   expect not available.is_refuted(border, Measurement<Int>.zero())
+}
+
+// Sensors along a corridor, with a cell for any `width` of them that are all within reach.
+fn corridor(count: Int, reach: Int, width: Int) -> List<List<Int>> {
+  if width == 1 { return List.filled_by(count, first => [first]) }
+  var wider = List<List<Int>>()
+  for cell in corridor(count, reach, width - 1) {
+    for next in cell[cell.size - 1] + 1..min(cell[0] + reach + 1, count) {
+      wider.push(cell + [next])
+    }
+  }
+
+  wider
+}
+
+// How many of the matrix's entries the elimination changes, which sets its time and memory.
+fn work_for(available: [List<Int>]) -> Int {
+  CellSet.of(available).solver.steps.sum(step => (1 + step.multiples.size) * (1 + step.others.size))
+}
+
+test "sensors that all hear each other take a few changes for each cell, even when shuffled" {
+  var available = corridor(40, 40, 3), rng = random.new(1)
+  rng.shuffle(edit available)
+  expect work_for(available) <= 12 * available.size
 }

@@ -3,7 +3,7 @@
 import ./fraction { Fraction }
 import ./matrix { Column, Matrix, Step }
 
-pub type Solver { row_count: Size, column_count: Size, steps: List<Step> }
+pub type Solver { row_count: Size, column_count: Size, internal readonly steps: List<Step> }
 
 // `weights` has one for each column, and the weighted columns add up to the target. `readings` has
 // one for each row, and they total zero on every column but not on the target.
