@@ -39,3 +39,15 @@ test "sensors that all hear each other take a few changes for each cell, even wh
   rng.shuffle(edit available)
   expect work_for(available) <= 12 * available.size
 }
+
+test "cells of any dimension and density take little more work in any order than in a tidy one" {
+  (count, reach, width) =
+    each((60, 60, 2), (100, 20, 2), (24, 24, 3), (30, 15, 3), (40, 8, 3), (14, 14, 4), (20, 9, 4))
+  var available = corridor(count, reach, width), rng = random.new(1)
+  tidy = work_for(available)
+  for _ in 0..5 {
+    rng.shuffle(edit available)
+    for edit cell in available { rng.shuffle(edit cell) }
+    expect work_for(available) <= tidy + tidy / 4
+  }
+}
