@@ -57,6 +57,10 @@ pub fn CellSet.of(available: [List<V>]) -> CellSet<V> {
     keep_cell(vertices, edit numbering, edit ascending)
   }
 
+  // Ties between pivots go to the first cells and faces. Sorting puts those around one vertex, so
+  // that the pivots grow one patch and not many, which keeps the other columns short.
+  ascending = Set.of(ascending.keys().sorted())
+
   var faces = Set<List<Int>>(), columns = List<Column>()
   for cell in ascending { columns.push(boundary_column(cell, edit faces)) }
 
