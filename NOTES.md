@@ -4,6 +4,8 @@
 - **What if the "loop" isn't closed?** Nothing can fill it, but it doesn't enclose a hole either. It's refused with a measurement like any other, under a case of its own, so that nobody takes a gap in a path for a hole.
 - **Are the faces of an available cell available too?** No. A patch uses only the cells that were listed, so a tetrahedron doesn't make its triangles available.
 - **What are "flows"?** A flow is taken to be a chain of edges. Its boundary is what each vertex gains, and filling a chain of vertices finds a flow that meets those gains.
+- **Does "any vertex type" include floats?** No. A vertex has to be a Map's key, which a float, or a record that holds one, can't be. The caller numbers such points, or turns their coordinates into fractions. The alternative is a point type in this package, with a rule for NaN and for points that nearly meet.
+- **Is it a hole if supplies and demands don't add up to zero?** It's refused as a `:hole`, since a chain of vertices is always closed. But no edges could ever fill it, so the alternative is `:not_closed`, which would tell it apart from a missing pipe.
 
 ## Rules that must always hold
 1. The boundary of a boundary is exactly zero.

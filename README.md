@@ -24,7 +24,7 @@ fn main() {
 demo/main.stet also repairs a mesh and checks a flow.
 
 ## The calls
-A vertex can be of any type that can be a Map's key, such as a number, a text, a record or a variant. A cell is a list of one or more vertices: two make an edge, three a triangle, and four a tetrahedron (not a square). Swapping two of them flips the cell's sign. An empty list panics, as does `Fraction(n, 0)`.
+A vertex can be of any type that can be a Map's key, such as an integer, a text, a record or a variant. A float can't be, so number your points, or convert their coordinates with `Fraction.from_float`. A cell is a list of one or more vertices: two make an edge, three a triangle, and four a tetrahedron (not a square). Swapping two of them flips the cell's sign. An empty cell panics, except in `weight`, `reading` and `has`, which just don't find it. `Fraction(n, 0)` panics too.
 
 | `Chain<V>` | |
 |-|-|

@@ -51,6 +51,16 @@ test "merging the vertices of a crack closes it" {
   expect welded.boundary() == Named.ring(["a", "b", "c", "d"])
 }
 
+// A float can't be a vertex, but its exact value can.
+fn point(x: F64, y: F64) -> List<Fraction> {
+  [x, y].map(coordinate => Fraction.from_float(coordinate) else panic("it's finite"))
+}
+
+test "points made from floats are the same vertex only if they're equal" {
+  expect Chain.path([point(0.0, 0.1), point(1e300, 2.0), point(-0.0, 0.1)]).is_zero()
+  expect not Chain.path([point(0.0, 0.1), point(1e300, 2.0), point(1e-300, 0.1)]).is_closed()
+}
+
 data Unknown { name: Text }
 
 test "a merge can change the type of vertex, and can fail" {
