@@ -51,7 +51,9 @@ A refusal's measurement totals zero around every available cell, but not along t
 A `Fraction` is made by `Fraction(3)`, `Fraction(3, 4)`, `from_float` or `from_big`. It has `add`, `sub`, `mul`, `div`, `neg`, `compare`, `sign`, `is_zero`, `is_whole`, `numerator`, `denominator` and `to_float`.
 
 ## Speed
-On shuffled meshes, grids and sensor networks of a million cells, `CellSet.of` took 3 to 9 seconds and about 1 GB, and `fill` took under 3 seconds. Random triangles with no geometry can be far slower, since the matrix fills in and its fractions grow: 5,000 took 3 seconds, and 8,450 took 33. To time these, build bench/main.stet and run it with arguments such as `torus 708`.
+On shuffled meshes, grids and sensor networks of a million cells, `CellSet.of` took 3 to 9 seconds and about 1 GB, and `fill` took under 4 seconds. Each `fill` goes over the whole set, however small its border is. Random triangles with no geometry can be far slower, since the matrix fills in and its fractions grow: 5,000 took 3 seconds, and 8,450 took 25. To time these, build bench/main.stet and run it with arguments such as `torus 708`.
+
+An exact total grows with each new denominator, and each term takes time in proportion to its length. With random denominators up to a million, 10,000 readings took 0.2 seconds to total, and 40,000 took 1.6.
 
 ## What's proved, checked and tested
 **Proved,** for calls that return, with vertices of type Int and Text, and cells of any dimension:
