@@ -54,6 +54,24 @@ pub fn face_sign(opposite: Int) -> Int {
   if opposite % 2 == 0 { 1 } else { -1 }
 }
 
+// The cells of one dimension that lie at any depth within a cell, which may be the cell itself.
+// They're in ascending order if the cell is.
+pub fn within(cell: [Int], dimension: Int) -> List<List<Int>> {
+  if not (0 <= dimension < cell.size) { return [] }
+  var found = List<List<Int>>(), chosen = List.filled_by(dimension + 1, at => at)
+  skipped = cell.size - chosen.size
+  loop {
+    found.push(chosen.map(at => cell[at]))
+
+    // The last position that has room moves up, and those after it follow right behind.
+    var moving = dimension
+    while moving >= 0 and chosen[moving] == moving + skipped { moving -= 1 }
+    if moving < 0 { return found }
+    chosen[moving] += 1
+    for at in moving + 1..chosen.size { chosen[at] = chosen[at - 1] + 1 }
+  }
+}
+
 // Whether a numbering of `limit` vertices has given out all of these numbers.
 pub spec fn is_below(cell: [Int], limit: Int) -> Bool {
   every number in cell { 0 <= number < limit }
