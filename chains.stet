@@ -21,3 +21,7 @@ pub type Measurement<V: Key + Copy + Owned> = measurement.Measurement<V>
 // The cells that a patch may use, and what comes of trying to fill a border with them.
 pub type CellSet<V: Key + Copy + Owned> = cell_set.CellSet<V>
 pub type Filling<V: Key + Copy + Owned> = cell_set.Filling<V>
+
+// The holes of a set of available cells in one dimension.
+pub type Holes<V: Key + Copy + Owned> = cell_set.Holes<V>
+pub type Hole<V: Key + Copy + Owned> = cell_set.Hole<V>

@@ -51,3 +51,29 @@ test "cells of any dimension and density take little more work in any order than
     expect work_for(available) <= tidy + tidy / 4
   }
 }
+
+fn hole_with(border: Chain<Int>, edges: [List<Int>], set: CellSet<Int>) -> Hole<Int> {
+  var readings = Sum.zero()
+  for edge in edges {
+    readings.add_cell(set.numbering.find(edge) else panic("it's known"), Fraction(1))
+  }
+
+  Hole { border, measurement: Measurement.of(Chain.from_sum(copy set.numbering, readings)) }
+}
+
+test "holes whose measurements or borders are wrong are caught" {
+  set = CellSet<Int>.of([[0, 1, 2], [2, 3], [3, 0], [3, 4], [4, 0]])
+  (near, far) = (Chain<Int>.ring([0, 2, 3]), Chain<Int>.ring([0, 3, 4]))
+  first = hole_with(near, [[2, 3]], set)
+  (second, is_right) = each(
+    (hole_with(far, [[3, 4]], set), true),
+    (hole_with(far, [], set), false),
+    (hole_with(far, [[4, 3]], set), false),
+    (hole_with(far, [[3, 4], [4, 0]], set), false),
+    (hole_with(far, [[0, 3]], set), false),
+    (hole_with(far, [[3, 4], [0, 1]], set), false),
+    (hole_with(Chain<Int>.path([0, 3, 4]), [[3, 4]], set), false),
+  )
+
+  expect set.tells_apart([first, second], readers_of([first, second])) == is_right
+}

@@ -2,6 +2,13 @@
 // Mathematicians call them a basis of its homology over the rationals.
 part of cell_set
 
+// A closed border that lies on the set. The measurement totals zero around every available cell, 1
+// along this border, and 0 along the borders of the other holes in its list.
+pub data Hole<V: Key + Copy + Owned> { border: Chain<V>, measurement: Measurement<V> }
+
+// All the holes of one dimension.
+pub type Holes<V: Key + Copy + Owned> { pub readonly list: List<Hole<V>> }
+
 // The most holes of one dimension of which no weighted sum can be filled. Dimension 0 counts the
 // parts that the available edges leave separate, 1 counts loops, 2 counts cavities, and so on.
 pub fn CellSet.hole_count(self, dimension: Int) -> Int {
@@ -11,6 +18,63 @@ pub fn CellSet.hole_count(self, dimension: Int) -> Int {
   for step in @solver.steps { rest.swap_remove(@faces.key_at(step.row)) }
 
   rest.size - boundary_solver(rest.keys().sorted()).steps.size
+}
+
+// Lists as many holes as `hole_count` gives. In dimension 0, a border is one vertex of its part.
+pub fn CellSet.holes(self, dimension: Int) -> Holes<V> {
+  basis = Set.of(@cells_on_set(dimension).into_list().sorted())
+  list = @any_holes(basis, dimension)
+  if not @tells_apart(list, readers_of(list)) { panic("the holes' measurements don't fit") }
+  Holes { list }
+}
+
+fn CellSet.any_holes(self, basis: Set<List<Int>>, dimension: Int) -> List<Hole<V>> {
+  solver = boundary_solver(basis.keys())
+  (own_cells, readings) =
+    @readings_off(Set.of(solver.steps.map(step => step.column)), basis, dimension)
+  borders = solver.zero_sum_with_each(own_cells)
+  List.filled_by(own_cells.size, at => Hole {
+    border: @sparse_chain(basis, borders[at]),
+    measurement: Measurement.of(@sparse_chain(basis, readings[at])),
+  })
+}
+
+// `forest` is as many cells of the basis as can be had without making a closed border, so each
+// other cell closes exactly one. This picks such a cell for each hole, and returns those cells and
+// a set of readings for each. They total zero around every available cell, and are 1 on their own
+// cell and 0 on the forest and the other picked cells.
+fn CellSet.readings_off(
+  self,
+  forest: Set<Int>,
+  basis: Set<List<Int>>,
+  dimension: Int,
+) -> (List<Int>, List<Column>) {
+  var columns = List<Column>()
+  for cell in @cells {
+    if cell.size - 2 != dimension { continue }
+    var column = Column()
+    for opposite in 0..cells.face_count(cell) {
+      row = basis.position(cells.face(cell, opposite)) else panic("a cell's faces lie on the set")
+      if not forest.has(row) { column[row] = Fraction(cells.face_sign(opposite)) }
+    }
+
+    columns.push(column)
+  }
+
+  solver = Solver(basis.size, columns)
+  pivots = Set.of(solver.steps.map(step => step.row))
+  picked = List
+    .filled_by(basis.size, row => row)
+    .filter(row => not forest.has(row) and not pivots.has(row))
+  (picked, solver.readings_from_each(picked))
+}
+
+fn CellSet.sparse_chain(self, basis: Set<List<Int>>, weights: Column) -> Chain<V> {
+  proved require every cell in basis { is_below(cell, @numbering.count()) }
+
+  var sum = Sum.zero()
+  for at, weight in weights { sum.add_cell(basis.key_at(at), weight) }
+  Chain.from_sum(copy @numbering, sum)
 }
 
 // The cells of one dimension that are available, or lie at any depth within one that is.

@@ -54,6 +54,60 @@ fn Solver.readings_from(self, row: Int) -> List<Fraction> {
   readings
 }
 
+// What `readings_from` gives for each of several rows that have no pivot. They're found in one
+// pass, which spends nothing on the readings that are zero.
+pub fn Solver.readings_from_each(self, rows: [Int]) -> List<Column> {
+  var by_row = ones_at(rows, @row_count)
+  for step in reverse @steps {
+    by_row[step.row] = combined(step.others, by_row, over_pivot(Fraction(-1), step))
+  }
+
+  transposed(by_row, rows.size)
+}
+
+// For each of several columns that have no pivot, weights that make the columns add up to zero.
+// That column has weight 1, and the others with no pivot have none.
+pub fn Solver.zero_sum_with_each(self, columns: [Int]) -> List<Column> {
+  var by_column = ones_at(columns, @column_count)
+  for step in reverse @steps {
+    by_column[step.column] = combined(step.multiples, by_column, Fraction(-1))
+  }
+
+  transposed(by_column, columns.size)
+}
+
+// Each line holds its entry in every answer. To begin with, an answer has just a 1 in its own line.
+fn ones_at(own_lines: [Int], line_count: Size) -> List<Column> {
+  var lines = List.filled(line_count, Column())
+  for answer, line in own_lines { lines[line][answer] = Fraction(1) }
+  lines
+}
+
+// A weighted sum of some of the lines, times `factor`.
+fn combined(weights: [(Int, Fraction)], lines: [Column], factor: Fraction) -> Column {
+  var sum = Column()
+  for (line, weight) in weights {
+    if lines[line].is_empty() { continue }
+    times = weight.mul(factor)
+    for answer, entry in lines[line] {
+      edit held = sum.get_or_insert(answer, Fraction(0))
+      held = held.add(entry.mul(times))
+    }
+  }
+
+  sum.retain((_, entry) => not entry.is_zero())
+  sum
+}
+
+fn transposed(take lines: List<Column>, answer_count: Size) -> List<Column> {
+  var answers = List.filled(answer_count, Column())
+  for line, entries in take lines {
+    for answer, entry in entries { answers[answer][line] = entry }
+  }
+
+  answers
+}
+
 fn over_pivot(amount: Fraction, step: Step) -> Fraction {
   amount.div(step.pivot) else panic("no pivot is zero")
 }

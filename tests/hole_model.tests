@@ -1,5 +1,7 @@
 // A slow model of a set's holes, which shares no code with the package. It calculates modulo a
 // prime that's far too large to divide any weight in such small sets.
+import chains { Fraction, Hole, Term }
+
 const prime = 1_000_000_007
 
 // Weights by cell, with each cell's vertices in ascending order.
@@ -79,4 +81,57 @@ pub fn model_count(listed: [List<Int>], dimension: Int) -> Int {
   lying = lying_on(listed, dimension)
   closed = lying.size - boundaries_of(lying).rows.size
   closed - boundaries_of(listed_in(listed, dimension + 1)).rows.size
+}
+
+// Checks all that's promised of a list of holes, except for the rules of dimensions 0 and 1.
+pub fn expect_holes(holes: [Hole<Int>], listed: [List<Int>], dimension: Int) {
+  expect holes.size == model_count(listed, dimension)
+  lying = lying_on(listed, dimension)
+  for own, hole in holes {
+    (border, readings) = (hole.border.terms(), hole.measurement.terms())
+    expect border.all(term => lying.has(term.cell.sorted())) and exact(faces_of(border)).is_empty()
+    for cell in listed {
+      expect total(readings, faces_of([Term { cell, weight: Fraction(1) }])).is_zero()
+    }
+
+    for at, other in holes {
+      expect total(readings, other.border.terms()) == Fraction(Int(at == own))
+    }
+  }
+}
+
+// The rest reads terms, and only uses the package for arithmetic on their fractions.
+fn exact(terms: [Term<Int>]) -> Map<List<Int>, Fraction> {
+  var sum = Map<List<Int>, Fraction>()
+  for Term { cell, weight } in terms {
+    var swaps = 0
+    for at, vertex in cell { swaps += cell[..at].count(earlier => earlier > vertex) }
+    edit held = sum.get_or_insert(cell.sorted(), Fraction(0))
+    held = if swaps % 2 == 0 { held.add(weight) } else { held.sub(weight) }
+  }
+
+  sum.filter((cell, weight) => Set.of(cell).size == cell.size and not weight.is_zero())
+}
+
+fn faces_of(terms: [Term<Int>]) -> List<Term<Int>> {
+  var faces = List<Term<Int>>()
+  for Term { cell, weight } in terms {
+    if cell.size == 1 { continue }
+    for at in 0..cell.size {
+      face = cell[..at] + cell[at + 1..]
+      faces.push(Term { cell: face, weight: if at % 2 == 0 { weight } else { weight.neg() } })
+    }
+  }
+
+  faces
+}
+
+fn total(readings: [Term<Int>], terms: [Term<Int>]) -> Fraction {
+  var sum = Fraction(0)
+  weights = exact(terms)
+  for cell, reading in exact(readings) {
+    if weights.get(cell) is some(weight) { sum = sum.add(reading.mul(weight)) }
+  }
+
+  sum
 }

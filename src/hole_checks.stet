@@ -1,0 +1,58 @@
+// The check on a list of holes. Trying every measurement on every cell and border would take far
+// longer than finding them, so it skips those that read nothing there.
+part of cell_set
+
+// For each cell, the positions of the holes whose measurements have a reading on it. The
+// measurements have to share the set's numbering.
+type Readers = Map<List<Int>, List<Int>>
+
+fn readers_of<V: Key + Copy + Owned>(holes: [Hole<V>]) -> Readers {
+  var readers = Readers()
+  for at, hole in holes {
+    for cell, _ in hole.measurement.readings.sum.weights {
+      readers.get_or_insert(cell, []).push(at)
+    }
+  }
+
+  readers
+}
+
+fn CellSet.readers_on(self, vertices: [V], readers: Readers) -> List<Int> {
+  numbers = @numbering.find(vertices) else return []
+  copy (readers.get(cells.ascending(numbers)) else return [])
+}
+
+// Whether the borders are closed, and each measurement totals zero around every available cell, 1
+// along its own border and 0 along the others.
+fn CellSet.tells_apart(self, holes: [Hole<V>], readers: Readers) -> Bool {
+  for at in 0..@cells.size {
+    if not @are_zero_around(@numbering.vertices_of(@cells.key_at(at)), holes, readers) {
+      return false
+    }
+  }
+
+  for own, hole in holes {
+    if not (hole.border.is_closed() and @singles_out(own, holes, readers)) { return false }
+  }
+
+  true
+}
+
+fn CellSet.are_zero_around(self, cell: [V], holes: [Hole<V>], readers: Readers) -> Bool {
+  for opposite in 0..cells.face_count(cell) {
+    for at in @readers_on(cells.face(cell, opposite), readers) {
+      if not holes[at].measurement.total_around(cell).is_zero() { return false }
+    }
+  }
+
+  true
+}
+
+// Whether one hole's border totals 1 by its own measurement, and 0 by the others.
+fn CellSet.singles_out(self, own: Int, holes: [Hole<V>], readers: Readers) -> Bool {
+  border = holes[own].border
+  var near = Set.of([own])
+  for term in border.terms() { near.extend(@readers_on(term.cell, readers)) }
+
+  near.all(at => holes[at].measurement.total(border).compare(Fraction(Int(at == own))) == 0)
+}
