@@ -12,6 +12,7 @@ import ./matrix { Column }
 import ./measurement { Measurement }
 import ./numbering { Numbering }
 import ./parity { is_ascending, zero_means_repeat }
+import ./rings { Graph }
 import ./solver { Solver }
 import ./stokes { is_boundary, total_on_boundary, zero_around_any_order }
 import ./sums { Probe, Sum }

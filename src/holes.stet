@@ -4,7 +4,11 @@ part of cell_set
 
 // A closed border that lies on the set. The measurement totals zero around every available cell, 1
 // along this border, and 0 along the borders of the other holes in its list.
-pub data Hole<V: Key + Copy + Owned> { border: Chain<V>, measurement: Measurement<V> }
+pub data Hole<V: Key + Copy + Owned> {
+  border: Chain<V>,
+  measurement: Measurement<V>,
+  ring: List<V>? = none,  // In dimension 1, the border's vertices in the order that it runs.
+}
 
 // All the holes of one dimension.
 pub type Holes<V: Key + Copy + Owned> { pub readonly list: List<Hole<V>> }
@@ -20,12 +24,24 @@ pub fn CellSet.hole_count(self, dimension: Int) -> Int {
   rest.size - boundary_solver(rest.keys().sorted()).steps.size
 }
 
-// Lists as many holes as `hole_count` gives. In dimension 0, a border is one vertex of its part.
+// Lists as many holes as `hole_count` gives. In dimension 0, a border is one vertex of its part. In
+// dimension 1, the borders are rings with the fewest possible edges in all, and come shortest
+// first.
 pub fn CellSet.holes(self, dimension: Int) -> Holes<V> {
   basis = Set.of(@cells_on_set(dimension).into_list().sorted())
-  list = @any_holes(basis, dimension)
+  list = if dimension == 1 { @tightest_holes(basis) } else { @any_holes(basis, dimension) }
   if not @tells_apart(list, readers_of(list)) { panic("the holes' measurements don't fit") }
   Holes { list }
+}
+
+fn CellSet.tightest_holes(self, edges: Set<List<Int>>) -> List<Hole<V>> {
+  graph = Graph(@numbering.count(), edges)
+  (_, readings) = @readings_off(graph.forest(), edges, 1)
+  graph.shortest_rings(readings).map(found => {
+    ring = @numbering.vertices_of(found.vertices)
+    measurement = Measurement.of(@sparse_chain(edges, found.readings))
+    Hole { border: Chain.ring(ring), measurement, ring }
+  })
 }
 
 fn CellSet.any_holes(self, basis: Set<List<Int>>, dimension: Int) -> List<Hole<V>> {

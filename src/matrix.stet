@@ -19,7 +19,7 @@ pub data Step {
 type Queue = Heap<(Int, Int)>
 
 pub type Matrix {
-  columns: List<Column>,
+  pub readonly columns: List<Column>,
   rows: List<Set<Int>>,  // For each row, the columns that have an entry in it.
   column_queue: Queue,
   row_queue: Queue,
@@ -56,6 +56,34 @@ pub fn Matrix.eliminate_next(edit self) -> Step? {
   for (changed, _) in others { @row_queue.push((@rows[changed].size, changed), is_shorter) }
 
   Step { row, column, pivot, others, multiples }
+}
+
+// Scales one column so that it totals 1 along a target, and subtracts multiples of it from the
+// others so that they total 0. Its own total mustn't be 0 to begin with.
+pub fn Matrix.single_out(edit self, own: Int, target: Column) {
+  var totals = Column()
+  for row, weight in target {
+    for column in @rows[row] {
+      edit total = totals.get_or_insert(column, Fraction(0))
+      total = total.add(@columns[column][row].mul(weight))
+    }
+  }
+
+  own_total = totals.swap_remove(own) else panic("the column meets the target")
+  entries = @columns[own].map((row, entry) => {
+    (row, entry.div(own_total) else panic("its total isn't zero"))
+  })
+
+  for column, total in totals {
+    if total.is_zero() { continue }
+    for (row, entry) in entries { @subtract(row, column, entry.mul(total)) }
+    @column_queue.push((@columns[column].size, column), is_shorter)
+  }
+
+  for (row, entry) in entries {
+    @columns[own][row] = entry
+    @row_queue.push((@rows[row].size, row), is_shorter)
+  }
 }
 
 // A pivot changes an entry for each pair of other entries in its row and its column, so this picks

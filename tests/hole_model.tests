@@ -83,6 +83,39 @@ pub fn model_count(listed: [List<Int>], dimension: Int) -> Int {
   closed - boundaries_of(listed_in(listed, dimension + 1)).rows.size
 }
 
+// The lengths of a best list of rings. It goes through every ring, shortest first, and keeps each
+// one that isn't a sum of those that it kept and the boundaries of available triangles.
+pub fn model_ring_sizes(listed: [List<Int>]) -> List<Int> {
+  (edges, count) = (lying_on(listed, 1), model_count(listed, 1))
+  var span = boundaries_of(listed_in(listed, 2)), sizes = List<Int>(), paths = copy edges
+  while sizes.size < count {
+    expect not paths.is_empty()
+    paths = paths.flat_map(path => longer_paths(path, edges))
+    for path in paths {
+      if not edges.has([path[0], path[path.size - 1]]) { continue }
+      var weights = Weights()
+      for at, from in path {
+        to = path[(at + 1) % path.size]
+        weights[[min(from, to), max(from, to)]] = (to - from).sign()
+      }
+
+      if span.add(weights) { sizes.push(path.size) }
+    }
+  }
+
+  sizes
+}
+
+// A path starts at its lowest vertex, and repeats none.
+fn longer_paths(path: [Int], edges: [List<Int>]) -> List<List<Int>> {
+  last = path[path.size - 1]
+  edges
+    .filter(edge => edge.has(last))
+    .map(edge => edge.sum() - last)
+    .filter(next => next > path[0] and not path.has(next))
+    .map(next => path + [next])
+}
+
 // Checks all that's promised of a list of holes, except for the rules of dimensions 0 and 1.
 pub fn expect_holes(holes: [Hole<Int>], listed: [List<Int>], dimension: Int) {
   expect holes.size == model_count(listed, dimension)

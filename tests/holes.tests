@@ -35,6 +35,7 @@ fn expect_every_dimension(listed: [List<Int>]) {
     expect_holes(holes, listed, dimension)
     expect holes.all(hole => set.fill(hole.border) is :hole(_))
     expect holes == CellSet.of(listed).holes(dimension).list
+    expect holes.all(hole => (hole.ring is none) == (dimension != 1))
     if dimension == 0 {
       expect holes.all(hole => hole.border.terms().map(term => term.weight) == [Fraction(1)])
     }

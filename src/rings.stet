@@ -1,0 +1,199 @@
+// Finds the shortest rings around a set's holes, by de Pina's method. It starts with any readings
+// that tell the holes apart. For each set of them in turn, it takes the shortest ring that they
+// don't total zero along, and then adjusts the other sets so that they do.
+//
+// No list of rings is shorter. Take a best list that has the rings found so far. The next one is a
+// sum of that list's, so its readings must also see one of the rings in that sum, which can't be
+// shorter and isn't one of those found. Exchanging the two leaves a best list.
+import ./fraction { Fraction }
+import ./matrix { Column, Matrix }
+
+// An edge is known by its position in `edges`, and runs from its lower vertex to its higher.
+pub type Graph { edges: read Set<List<Int>>, links: List<List<Link>> }
+
+data Link { to: Int, edge: Int }
+
+// The readings total 1 along this ring, and 0 along the others in its list.
+pub data Ring { vertices: List<Int>, readings: Column }
+
+pub fn Graph.new(vertex_count: Size, edges: read Set<List<Int>>) -> Graph {
+  var links = List.filled(vertex_count, List<Link>())
+  for edge in 0..edges.size {
+    ends = edges.key_at(edge)
+    links[ends[0]].push(Link { to: ends[1], edge })
+    links[ends[1]].push(Link { to: ends[0], edge })
+  }
+
+  Graph { edges, links }
+}
+
+// The edges of a breadth-first tree in each connected part. Readings that are zero on such a tree
+// keep to a thin line from their hole, so there are few places to search from.
+pub fn Graph.forest(self) -> Set<Int> {
+  var forest = Set<Int>(), is_reached = List.filled(@links.size, false), queue = Deque<Int>()
+  for root in 0..@links.size {
+    if is_reached[root] { continue }
+    is_reached[root] = true
+    queue.push_back(root)
+    while queue.pop_front() is some(from) {
+      for link in @links[from] {
+        if is_reached[link.to] { continue }
+        is_reached[link.to] = true
+        forest.add(link.edge)
+        queue.push_back(link.to)
+      }
+    }
+  }
+
+  forest
+}
+
+// Returns a ring for each set of readings, shortest first. No weighted sum of the sets may total
+// zero along every ring.
+pub fn Graph.shortest_rings(self, take readings: List<Column>) -> List<Ring> {
+  var matrix = Matrix(@edges.size, readings), search = Search(self), found = List<List<Int>>()
+  for own in 0..matrix.columns.size {
+    vertices = search.shortest_ring(self, matrix.columns[own])
+    matrix.single_out(own, @signs_along(vertices))
+    found.push(vertices)
+  }
+
+  var rings =
+    List.filled_by(found.size, at => { Ring { vertices: found[at], readings: matrix.columns[at] } })
+
+  rings.sort_by_int(ring => ring.vertices.size)
+  rings
+}
+
+fn Graph.signs_along(self, ring: [Int]) -> Column {
+  var signs = Column()
+  for at, from in ring {
+    to = ring[(at + 1) % ring.size]
+    edge = @edges.position([min(from, to), max(from, to)]) else panic("a ring follows edges")
+    signs[edge] = Fraction((to - from).sign())
+  }
+
+  signs
+}
+
+// Memory that every search uses again, so that each only pays for the vertices that it reaches.
+type Search {
+  readings: List<Fraction>,  // By edge.
+  marks: List<Mark>,         // By vertex.
+  reached: List<Int>,        // The vertices of the latest tree, nearest first.
+}
+
+// `total` is what the readings add up to along the tree's path from its root. A vertex is `spent`
+// once no ring through it can be short enough.
+type Mark = unreached | spent | reached(Visit)
+
+data Visit { depth: Int, parent: Int, total: Fraction }
+
+fn Search.new(graph: Graph) -> Search {
+  Search {
+    readings: List.filled(graph.edges.size, Fraction(0)),
+    marks: List.filled(graph.links.size, Mark.unreached),
+    reached: [],
+  }
+}
+
+// The shortest ring that the readings don't total zero along.
+fn Search.shortest_ring(edit self, graph: Graph, readings: Column) -> List<Int> {
+  for edge, reading in readings { @readings[edge] = reading }
+
+  // The ring has an edge with a reading, so it goes through one of these.
+  roots = Set.of(readings.map((edge, _) => graph.edges.key_at(edge)[0]))
+
+  // Most of the roots may be far from a small hole, so none is searched further than it has to be.
+  var limit = 4
+  loop {
+    if @shortest_within(graph, roots, limit) is some(ring) {
+      for edge, _ in readings { @readings[edge] = Fraction(0) }
+      return ring
+    }
+
+    if limit >= graph.links.size { panic("some readings total zero along every ring") }
+    limit *= 2
+  }
+}
+
+fn Search.shortest_within(edit self, graph: Graph, roots: Set<Int>, longest: Int) -> List<Int>? {
+  var best: List<Int>? = none, limit = longest
+  for root in roots {
+    while limit >= 3 and @ring_near(graph, root, limit) is some(ring) {
+      limit = ring.size - 1
+      best = ring
+    }
+
+    @forget_tree()
+    @marks[root] = :spent
+  }
+
+  for root in roots { @marks[root] = :unreached }
+  best
+}
+
+// Finds a ring of at most `limit` edges whose total isn't zero, if one goes through the root. It
+// grows a breadth-first tree until two paths reach one vertex with different totals.
+fn Search.ring_near(edit self, graph: Graph, root: Int, limit: Int) -> List<Int>? {
+  @forget_tree()
+  @reach(root, Visit { depth: 0, parent: root, total: Fraction(0) })
+  var next = 0
+  while next < @reached.size {
+    from = @reached[next]
+    next += 1
+    Visit { depth, total, .. } = copy @visit(from)
+    if 2 * depth + 1 > limit { break }
+    for link in graph.links[from] {
+      reading = @readings[link.edge]
+      onward = if reading.is_zero() {
+        total
+      } else {
+        total.add(reading.times_sign((link.to - from).sign()))
+      }
+
+      match @marks[link.to] {
+        :unreached => @reach(link.to, Visit { depth: depth + 1, parent: from, total: onward })
+        :reached(other) => {
+          if depth + 1 + other.depth <= limit and other.total != onward {
+            return @ring_across(from, link.to)
+          }
+        }
+        :spent => {}
+      }
+    }
+  }
+
+  none
+}
+
+// The ring that an edge closes with the tree. The paths to its ends stop where they meet.
+fn Search.ring_across(self, from: Int, to: Int) -> List<Int> {
+  var out: List<Int> = [], back: List<Int> = [], left = from, right = to
+  while left != right {
+    if @visit(left).depth >= @visit(right).depth {
+      out.push(left)
+      left = @visit(left).parent
+    } else {
+      back.push(right)
+      right = @visit(right).parent
+    }
+  }
+
+  [left] + out.reversed() + back
+}
+
+fn Search.reach(edit self, vertex: Int, take visit: Visit) {
+  @marks[vertex] = :reached(visit)
+  @reached.push(vertex)
+}
+
+fn Search.visit(self, vertex: Int) -> read Visit {
+  :reached(visit) = @marks[vertex] else panic("the vertex is in the tree")
+  visit
+}
+
+fn Search.forget_tree(edit self) {
+  for vertex in @reached { @marks[vertex] = :unreached }
+  @reached.clear()
+}
