@@ -22,6 +22,8 @@ pub type Measurement<V: Key + Copy + Owned> = measurement.Measurement<V>
 pub type CellSet<V: Key + Copy + Owned> = cell_set.CellSet<V>
 pub type Filling<V: Key + Copy + Owned> = cell_set.Filling<V>
 
-// The holes of a set of available cells in one dimension.
+// The holes of a set of available cells in one dimension, and what comes of splitting a border by
+// them.
 pub type Holes<V: Key + Copy + Owned> = cell_set.Holes<V>
 pub type Hole<V: Key + Copy + Owned> = cell_set.Hole<V>
+pub type Splitting<V: Key + Copy + Owned> = cell_set.Splitting<V>

@@ -229,6 +229,13 @@ pub fn Chain.add_chain(edit self, other: Chain<V>) {
   }
 }
 
+// Adds another chain times `factor`, in place.
+internal fn Chain.add_multiple(edit self, other: Chain<V>, factor: Fraction) {
+  for at in 0..other.size() {
+    @add_cell(other.cell_at(at), other.weight_at(at).mul(factor))
+  }
+}
+
 // Returns the sum. To add up many chains, use `add_chain`, which doesn't copy.
 pub fn Chain.add(self, other: Chain<V>) -> Chain<V> {
   claim every probe: Probe<V> {

@@ -10,8 +10,21 @@ pub data Hole<V: Key + Copy + Owned> {
   ring: List<V>? = none,  // In dimension 1, the border's vertices in the order that it runs.
 }
 
-// All the holes of one dimension.
-pub type Holes<V: Key + Copy + Owned> { pub readonly list: List<Hole<V>> }
+// All the holes of one dimension, and what it takes to split a border by them.
+pub type Holes<V: Key + Copy + Owned> {
+  pub readonly list: List<Hole<V>>,
+  internal readonly set: CellSet<V>,
+  basis: Set<List<Int>>,  // The cells of that dimension that lie on the set.
+  readers: Readers,
+}
+
+// `split` has a weight for each hole, in the list's order, and a patch of available cells. The
+// border is the patch's boundary plus each hole's border times its weight. `not_closed` refuses a
+// border with loose ends, and `off_set` has a cell that's off the set or of another dimension.
+pub type Splitting<V: Key + Copy + Owned> =
+  | split(List<Fraction>, Chain<V>)
+  | not_closed
+  | off_set(List<V>)
 
 // The most holes of one dimension of which no weighted sum can be filled. Dimension 0 counts the
 // parts that the available edges leave separate, 1 counts loops, 2 counts cavities, and so on.
@@ -27,11 +40,49 @@ pub fn CellSet.hole_count(self, dimension: Int) -> Int {
 // Lists as many holes as `hole_count` gives. In dimension 0, a border is one vertex of its part. In
 // dimension 1, the borders are rings with the fewest possible edges in all, and come shortest
 // first.
-pub fn CellSet.holes(self, dimension: Int) -> Holes<V> {
+//
+// The answer keeps the set, which is copied if the caller goes on using it.
+pub fn CellSet.holes(take self, dimension: Int) -> Holes<V> {
   basis = Set.of(@cells_on_set(dimension).into_list().sorted())
   list = if dimension == 1 { @tightest_holes(basis) } else { @any_holes(basis, dimension) }
-  if not @tells_apart(list, readers_of(list)) { panic("the holes' measurements don't fit") }
-  Holes { list }
+  readers = readers_of(list)
+  if not @tells_apart(list, readers) { panic("the holes' measurements don't fit") }
+  Holes { list, set: self, basis, readers }
+}
+
+// Says how many times a border goes around each hole, and fills what's left. The weights are all
+// zero exactly when `fill` finds a patch.
+pub fn Holes.split(self, border: Chain<V>) -> Splitting<V> {
+  if not border.is_closed() { return :not_closed }
+  terms = border.terms()
+  if terms.first_where(term => not @lies_on_set(term.cell)) is some(term) {
+    return :off_set(term.cell)
+  }
+
+  weights = @totals_along(terms)
+  var rest = copy border
+  for at, hole in @list {
+    if not weights[at].is_zero() { rest.add_multiple(hole.border, weights[at].neg()) }
+  }
+
+  :patch(patch) = @set.fill(rest) else panic("a hole was missed")
+  :split(weights, patch)
+}
+
+fn Holes.lies_on_set(self, vertices: [V]) -> Bool {
+  @set.numbering.find(vertices) is some(numbers) and @basis.has(cells.ascending(numbers))
+}
+
+// Each measurement's total, without going along the whole border once for each.
+fn Holes.totals_along(self, terms: [Term<V>]) -> List<Fraction> {
+  var totals = List.filled(@list.size, Fraction(0))
+  for term in terms {
+    for at in @set.readers_on(term.cell, @readers) {
+      totals[at] = totals[at].add(term.weight.mul(@list[at].measurement.reading(term.cell)))
+    }
+  }
+
+  totals
 }
 
 fn CellSet.tightest_holes(self, edges: Set<List<Int>>) -> List<Hole<V>> {

@@ -1,6 +1,6 @@
 // A slow model of a set's holes, which shares no code with the package. It calculates modulo a
 // prime that's far too large to divide any weight in such small sets.
-import chains { Fraction, Hole, Term }
+import chains { Chain, Fraction, Hole, Term }
 
 const prime = 1_000_000_007
 
@@ -131,6 +131,22 @@ pub fn expect_holes(holes: [Hole<Int>], listed: [List<Int>], dimension: Int) {
       expect total(readings, other.border.terms()) == Fraction(Int(at == own))
     }
   }
+}
+
+// Whether the border is exactly the patch's boundary plus each hole's border times its weight.
+pub fn adds_up(
+  border: Chain<Int>,
+  holes: [Hole<Int>],
+  weights: [Fraction],
+  patch: Chain<Int>,
+) -> Bool {
+  var parts = faces_of(patch.terms())
+  for at, hole in holes {
+    parts.extend(hole.border.terms()
+      .map(term => Term { ..term, weight: term.weight.mul(weights[at]) }))
+  }
+
+  exact(parts) == exact(border.terms())
 }
 
 // The rest reads terms, and only uses the package for arithmetic on their fractions.
