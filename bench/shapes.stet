@@ -12,6 +12,25 @@ pub fn sheet(side: Int, is_punctured: Bool) -> Shape {
   shuffled(cells, border)
 }
 
+// A sheet with square gaps that don't touch, and its rim. The gaps are scattered, and are from 1 to
+// `widest` squares wide. Each has a plot of its own, so a small sheet may have fewer than `count`.
+pub fn gaps(side: Int, count: Int, widest: Int) -> Shape {
+  var cells = grid(side, (x, y) => x * (side + 1) + y), rng = random.new(4)
+  border = sum_of(cells).boundary()
+  across = side / (widest + 2)
+  var plots = List.filled_by(across * across, at => at), removed = Set<Int>()
+  rng.shuffle(edit plots)
+  for at, plot in plots.first_items(count) {
+    (left, bottom) = (plot / across * (widest + 2) + 1, plot % across * (widest + 2) + 1)
+    for x in left..=left + at % widest {
+      for y in bottom..=bottom + at % widest { removed.add(x * (side + 1) + y) }
+    }
+  }
+
+  cells.retain(cell => not removed.has(cell[0]))
+  shuffled(cells, border)
+}
+
 // A torus, which has no free edge to start from, and a loop around its tube, which has no patch.
 pub fn torus(side: Int) -> Shape {
   cells = grid(side, (x, y) => (x % side) * side + y % side)
@@ -45,14 +64,28 @@ pub fn foam(side: Int) -> Shape {
 // Scattered sensors with a triangle for any three that hear each other, and a loop that they fill.
 // Each hears about 18 others.
 pub fn sensors(side: Int) -> Shape {
-  var rng = random.new(2), cells = List<List<Int>>()
+  var rng = random.new(2)
   places = List.filled_by(side * side, at => {
     (F64(at / side) + rng.float(), F64(at % side) + rng.float())
   })
 
+  network(places, 4 * side)
+}
+
+// The same for sensors that are dropped at random, which leaves gaps. Each hears about 13 others.
+pub fn dropped(count: Int) -> Shape {
+  var rng = random.new(2)
+  side = (F64(count) * 1.42).sqrt()
+  places = List.filled_by(count, _ => (rng.float() * side, rng.float() * side))
+  network(places.sorted_by(place => place.0), 4 * count.isqrt())
+}
+
+// Sensors that hear each other are less than `span` apart in the list.
+fn network(places: [(F64, F64)], span: Int) -> Shape {
+  var cells = List<List<Int>>()
   for first in 0..places.size {
     var near = List<Int>()
-    for second in first + 1..min(first + 4 * side, places.size) {
+    for second in first + 1..min(first + span, places.size) {
       if hears(places[first], places[second]) { near.push(second) }
     }
 
