@@ -216,7 +216,8 @@ fn CellSet.search(self, border: Chain<V>) -> Proposal<V> {
   var target = Column()
   for term in border.terms() {
     // If no available cell has this as a face, then a reading on it alone is enough.
-    (row, sign) = @find_face(term.cell) else return :refusal(Measurement.of(Chain.cell(term.cell)))
+    (row, sign) =
+      @find_in(@faces, term.cell) else return :refusal(Measurement.of(Chain.cell(term.cell)))
     target[row] = term.weight.times_sign(sign)
   }
 
@@ -226,10 +227,10 @@ fn CellSet.search(self, border: Chain<V>) -> Proposal<V> {
   }
 }
 
-// Returns a face's row, and its orientation compared with that row's.
-fn CellSet.find_face(self, vertices: [V]) -> (Int, Int)? {
+// Returns a cell's position in a basis, and its orientation compared with the one that's there.
+fn CellSet.find_in(self, basis: Set<List<Int>>, vertices: [V]) -> (Int, Int)? {
   numbers = try @numbering.find(vertices)
-  (try @faces.position(cells.ascending(numbers)), cells.orientation(numbers))
+  (try basis.position(cells.ascending(numbers)), cells.orientation(numbers))
 }
 
 fn CellSet.chain_on(self, basis: Set<List<Int>>, weights: [Fraction]) -> Chain<V> {

@@ -77,3 +77,23 @@ test "holes whose measurements or borders are wrong are caught" {
 
   expect set.tells_apart([first, second], readers_of([first, second])) == is_right
 }
+
+test "a split that's wrong is caught" {
+  holes = CellSet<Int>.of([[0, 1, 2], [2, 3], [3, 0]]).holes(1)
+  (border, patch) = (Chain<Int>.ring([0, 1, 2, 3]), Chain<Int>.cell([0, 1, 2]))
+  turns = holes.list[0].border.weight([2, 3])
+  expect holes.is_split_of(border, [turns], patch)
+  expect not holes.is_split_of(border, [turns.neg()], patch)
+  expect not holes.is_split_of(border, [turns], Chain.zero())
+  expect not holes.is_split_of(border, [turns, Fraction(0)], patch)
+  expect not holes.is_split_of(border, [Fraction(0)], patch.add(Chain<Int>.cell([0, 2, 3])))
+}
+
+// Each of a ladder's measurements crosses it from its own square to one end, so totaling them all
+// would take quadratic time.
+test "a split's work is in proportion to the set, however long the measurements are" {
+  ladder: List<List<Int>> =
+    List.filled_by(200, at => [2 * at, 2 * at + 1]) + List.filled_by(398, at => [at, at + 2])
+  steps = CellSet.of(ladder).holes(1).solver.steps
+  expect steps.sum(step => 1 + step.others.size + step.multiples.size) <= 2 * ladder.size
+}

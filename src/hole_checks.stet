@@ -1,9 +1,9 @@
-// The check on a list of holes. Trying every measurement on every cell and border would take far
-// longer than finding them, so it skips those that read nothing there.
+// The checks on a list of holes, and on a split.
 part of cell_set
 
 // For each cell, the positions of the holes whose measurements have a reading on it. The
-// measurements have to share the set's numbering.
+// check skips the others, since trying every measurement on every cell and border would take far
+// longer than finding them.
 type Readers = Map<List<Int>, List<Int>>
 
 fn readers_of<V: Key + Copy + Owned>(holes: [Hole<V>]) -> Readers {
@@ -55,4 +55,14 @@ fn CellSet.singles_out(self, own: Int, holes: [Hole<V>], readers: Readers) -> Bo
   for term in border.terms() { near.extend(@readers_on(term.cell, readers)) }
 
   near.all(at => holes[at].measurement.total(border).compare(Fraction(Int(at == own))) == 0)
+}
+
+fn Holes.is_split_of(self, border: Chain<V>, weights: [Fraction], patch: Chain<V>) -> Bool {
+  if weights.size != @list.size { return false }
+  var sum = patch.boundary()
+  for at, hole in @list {
+    if not weights[at].is_zero() { sum.add_multiple(hole.border, weights[at]) }
+  }
+
+  sum == border and @set.has_cells_of(patch)
 }

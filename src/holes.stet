@@ -10,12 +10,13 @@ pub data Hole<V: Key + Copy + Owned> {
   ring: List<V>? = none,  // In dimension 1, the border's vertices in the order that it runs.
 }
 
-// All the holes of one dimension, and what it takes to split a border by them.
+// All the holes of one dimension. The solver has a row for each cell of the basis, and a column for
+// each available cell and then each hole, so a split is a fill that may use the holes too.
 pub type Holes<V: Key + Copy + Owned> {
   pub readonly list: List<Hole<V>>,
   internal readonly set: CellSet<V>,
   basis: Set<List<Int>>,  // The cells of that dimension that lie on the set.
-  readers: Readers,
+  solver: Solver,
 }
 
 // `split` has a weight for each hole, in the list's order, and a patch of available cells. The
@@ -45,9 +46,12 @@ pub fn CellSet.hole_count(self, dimension: Int) -> Int {
 pub fn CellSet.holes(take self, dimension: Int) -> Holes<V> {
   basis = Set.of(@cells_on_set(dimension).into_list().sorted())
   list = if dimension == 1 { @tightest_holes(basis) } else { @any_holes(basis, dimension) }
-  readers = readers_of(list)
-  if not @tells_apart(list, readers) { panic("the holes' measurements don't fit") }
-  Holes { list, set: self, basis, readers }
+  if not @tells_apart(list, readers_of(list)) { panic("the holes' measurements don't fit") }
+
+  var columns = @boundaries_on(basis, dimension)
+  for hole in list { columns.push(@column_on(basis, hole.border.terms())) }
+  solver = Solver(basis.size, columns)
+  Holes { list, set: self, basis, solver }
 }
 
 // Says how many times a border goes around each hole, and fills what's left. The weights are all
@@ -55,34 +59,15 @@ pub fn CellSet.holes(take self, dimension: Int) -> Holes<V> {
 pub fn Holes.split(self, border: Chain<V>) -> Splitting<V> {
   if not border.is_closed() { return :not_closed }
   terms = border.terms()
-  if terms.first_where(term => not @lies_on_set(term.cell)) is some(term) {
-    return :off_set(term.cell)
-  }
-
-  weights = @totals_along(terms)
-  var rest = copy border
-  for at, hole in @list {
-    if not weights[at].is_zero() { rest.add_multiple(hole.border, weights[at].neg()) }
-  }
-
-  :patch(patch) = @set.fill(rest) else panic("a hole was missed")
-  :split(weights, patch)
-}
-
-fn Holes.lies_on_set(self, vertices: [V]) -> Bool {
-  @set.numbering.find(vertices) is some(numbers) and @basis.has(cells.ascending(numbers))
-}
-
-// Each measurement's total, without going along the whole border once for each.
-fn Holes.totals_along(self, terms: [Term<V>]) -> List<Fraction> {
-  var totals = List.filled(@list.size, Fraction(0))
   for term in terms {
-    for at in @set.readers_on(term.cell, @readers) {
-      totals[at] = totals[at].add(term.weight.mul(@list[at].measurement.reading(term.cell)))
-    }
+    if @set.find_in(@basis, term.cell) is none { return :off_set(term.cell) }
   }
 
-  totals
+  :weights(found) = @solver.solve(@set.column_on(@basis, terms)) else panic("a hole was missed")
+  patch = @set.chain_on(@set.cells, found[..@set.cells.size])
+  weights = copy found[@set.cells.size..]
+  if not @is_split_of(border, weights, patch) { panic("a split doesn't fit") }
+  :split(weights, patch)
 }
 
 fn CellSet.tightest_holes(self, edges: Set<List<Int>>) -> List<Hole<V>> {
@@ -116,17 +101,8 @@ fn CellSet.readings_off(
   basis: Set<List<Int>>,
   dimension: Int,
 ) -> (List<Int>, List<Column>) {
-  var columns = List<Column>()
-  for cell in @cells {
-    if cell.size - 2 != dimension { continue }
-    var column = Column()
-    for opposite in 0..cells.face_count(cell) {
-      row = basis.position(cells.face(cell, opposite)) else panic("a cell's faces lie on the set")
-      if not forest.has(row) { column[row] = Fraction(cells.face_sign(opposite)) }
-    }
-
-    columns.push(column)
-  }
+  var columns = @boundaries_on(basis, dimension)
+  for edit column in columns { column.retain((row, _) => not forest.has(row)) }
 
   solver = Solver(basis.size, columns)
   pivots = Set.of(solver.steps.map(step => step.row))
@@ -134,6 +110,27 @@ fn CellSet.readings_off(
     .filled_by(basis.size, row => row)
     .filter(row => not forest.has(row) and not pivots.has(row))
   (picked, solver.readings_from_each(picked))
+}
+
+// A column for each available cell, which is empty unless its faces are of the basis's dimension.
+fn CellSet.boundaries_on(self, basis: Set<List<Int>>, dimension: Int) -> List<Column> {
+  @cells.map(cell => {
+    var column = Column()
+    if cell.size - 2 != dimension { return column }
+    for opposite in 0..cells.face_count(cell) {
+      row = basis.position(cells.face(cell, opposite)) else panic("a cell's faces lie on the set")
+      column[row] = Fraction(cells.face_sign(opposite))
+    }
+
+    column
+  })
+}
+
+fn CellSet.column_on(self, basis: Set<List<Int>>, terms: [Term<V>]) -> Column {
+  Map.of(terms, term => {
+    (row, sign) = @find_in(basis, term.cell) else panic("the border lies on the set")
+    (row, term.weight.times_sign(sign))
+  })
 }
 
 fn CellSet.sparse_chain(self, basis: Set<List<Int>>, weights: Column) -> Chain<V> {
