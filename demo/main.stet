@@ -1,4 +1,5 @@
-// Three jobs for the package: repairing a mesh, checking a flow and finding a gap between sensors.
+// Three jobs for the package: repairing a mesh, checking a flow and finding the gaps between
+// sensors.
 import chains { CellSet, Chain, Fraction, Measurement }
 
 // A tetrahedron was exported with two copies of one corner, which left a crack.
@@ -27,11 +28,20 @@ fn check_flow() {
 // Each triangle is three sensors that cover the ground between them.
 fn check_coverage(covered: [List<Text>]) {
   fence = Chain<Text>.ring(["north", "east", "south", "west"])
-  match CellSet.of(covered).fill(fence) {
+
+  // The fence's own edges cover no ground, but a gap may run along them.
+  available = CellSet<Text>.of(covered + fence.terms().map(term => term.cell))
+  match available.fill(fence) {
     :patch(patch) => Console.print("The field is covered by {patch}")
     :hole(measurement) =>
       Console.print("There's a gap: {measurement} totals {measurement.total(fence)} on the fence")
     :not_closed(_) => Console.print("The fence has loose ends at {fence.boundary()}")
+  }
+
+  for gap in available.holes(1).list {
+    if gap.ring is some(sensors) {
+      Console.print("The sensors around a gap are {sensors.join(", ")}")
+    }
   }
 }
 
@@ -40,4 +50,5 @@ fn main() {
   check_flow()
   check_coverage([["north", "east", "south"]])
   check_coverage([["north", "east", "south"], ["north", "west", "south"]])
+  check_coverage([["north", "east", "mast"], ["south", "west", "mast"]])
 }

@@ -1,6 +1,6 @@
 import system { FakeLog, FakeStdout }
 
-test "the demo mends a crack, finds a leak and finds a gap" {
+test "the demo mends a crack, finds a leak and names the sensors around each gap" {
   var stdout = FakeStdout.new()
   with Console = edit stdout, Log = FakeLog.new() { main() }
   expect stdout.out.utf8_lossy().lines() == [
@@ -9,6 +9,10 @@ test "the demo mends a crack, finds a leak and finds a gap" {
     "The tank gains 1/2 of a liter",
     "The net lift is 42 liter-meters",
     "There's a gap: [south, west] totals 1 on the fence",
+    "The sensors around a gap are south, north, west",
     "The field is covered by [north, east, south] + [north, south, west]",
+    "There's a gap: [east, south] totals 1 on the fence",
+    "The sensors around a gap are mast, north, west",
+    "The sensors around a gap are mast, east, south",
   ]
 }
