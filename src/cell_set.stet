@@ -6,7 +6,7 @@ import ./alternating {
 }
 import ./cells { is_below }
 import ./chain { Chain, Term }
-import ./formal_sums { Piece, weight_in, weights_alternate }
+import ./formal_sums { Piece, dot, weight_in, weights_alternate }
 import ./fraction { Fraction }
 import ./matrix { Column }
 import ./measurement { Measurement }

@@ -75,7 +75,7 @@ test "holes whose measurements or borders are wrong are caught" {
     (hole_with(Chain<Int>.path([0, 3, 4]), [[3, 4]], set), false),
   )
 
-  expect set.tells_apart([first, second], readers_of([first, second])) == is_right
+  expect set.tells_apart([first, second]) == is_right
 }
 
 test "a split that's wrong is caught" {

@@ -57,6 +57,12 @@ pub fn face_sign(opposite: Int) -> Int {
 // The cells of one dimension that lie at any depth within a cell, which may be the cell itself.
 // They're in ascending order if the cell is.
 pub fn within(cell: [Int], dimension: Int) -> List<List<Int>> {
+  claim every limit: Int {
+    if is_below(cell, limit) {
+      every inner in result { is_below(inner, limit) }
+    }
+  }
+
   if not (0 <= dimension < cell.size) { return [] }
   var found = List<List<Int>>(), chosen = List.filled_by(dimension + 1, at => at)
   skipped = cell.size - chosen.size

@@ -482,7 +482,7 @@ internal fn Chain.from_sum(take numbering: Numbering<V>, take sum: Sum) -> Chain
   Chain { numbering, sum }
 }
 
-fn Chain.cell_at(self, at: Int) -> List<V> {
+internal fn Chain.cell_at(self, at: Int) -> List<V> {
   claim 0 <= at < @size() and identical(result, @numbering.named(@sum.weights.entry_list()[at].key))
 
   @numbering.vertices_of(@sum.weights.key_at(at))

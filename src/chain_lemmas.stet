@@ -3,6 +3,7 @@ part of chain
 
 import ./alternating { AnyCell, sign_between, sign_flips, sign_from_ascending }
 import ./incidence { incidence }
+import ./parity { zero_means_repeat }
 
 spec fn by_numbers<V: Key + Copy + Owned>(probe: Probe<V>, numbering: Numbering<V>) -> Probe<Int> {
   Probe { cell: numbering.numbered(probe.cell), scale: probe.scale }
@@ -37,6 +38,21 @@ proof fn unknown_vertex_has_no_weight<V: Key + Copy + Owned>(chain: Chain<V>, pr
       sign_between<Int>(entry.key, numbers) == 0
     }
   }
+}
+
+// A cell has no weight unless its vertices' numbers, in ascending order, are one of the keys.
+internal proof fn weight_needs_key<V: Key + Copy + Owned>(chain: Chain<V>, probe: Probe<V>) {
+  spec numbers = chain.numbering.numbered(probe.cell)
+
+  require probe.cell.size <= Size.max_items()
+
+  claim chain.answer(probe) == 0
+    or (not numbers.has(-1) and chain.sum.weights.has(numbers.sorted()))
+
+  answer_by_numbers(chain, chain.numbering, probe)
+  unknown_vertex_has_no_weight(chain, probe)
+  zero_means_repeat(numbers)
+  sums.answer_is_stored(chain.sum, by_numbers(probe, chain.numbering), numbers.sorted())
 }
 
 internal proof fn pieces_are_reduced<V: Key + Copy + Owned>(chain: Chain<V>, scale: Int) {

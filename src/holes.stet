@@ -18,6 +18,8 @@ pub type Holes<V: Key + Copy + Owned> {
   basis: Set<List<Int>>,  // The cells of that dimension that lie on the set.
   solver: Solver,
 }
+  // This holds because each list is checked. Nothing is proved of the search.
+  claim are_told_apart(@list, @set.given.cells)
 
 // `split` has a weight for each hole, in the list's order, and a patch of available cells. The
 // border is the patch's boundary plus each hole's border times its weight. `not_closed` refuses a
@@ -44,9 +46,11 @@ pub fn CellSet.hole_count(self, dimension: Int) -> Int {
 //
 // The answer keeps the set, which is copied if the caller goes on using it.
 pub fn CellSet.holes(take self, dimension: Int) -> Holes<V> {
+  claim identical(result.set.given.cells, (old self).given.cells)
+
   basis = Set.of(@cells_on_set(dimension).into_list().sorted())
   list = if dimension == 1 { @tightest_holes(basis) } else { @any_holes(basis, dimension) }
-  if not @tells_apart(list, readers_of(list)) { panic("the holes' measurements don't fit") }
+  if not @tells_apart(list) { panic("the holes' measurements don't fit") }
 
   var columns = @boundaries_on(basis, dimension)
   for hole in list { columns.push(@column_on(basis, hole.border.terms())) }
@@ -71,6 +75,9 @@ pub fn Holes.split(self, border: Chain<V>) -> Splitting<V> {
 }
 
 fn CellSet.tightest_holes(self, edges: Set<List<Int>>) -> List<Hole<V>> {
+  proved require every cell in edges { is_below(cell, @numbering.count()) }
+  claim share_numbering(result, @numbering)
+
   graph = Graph(@numbering.count(), edges)
   (_, readings) = @readings_off(graph.forest(), edges, 1)
   graph.shortest_rings(readings).map(found => {
@@ -81,6 +88,9 @@ fn CellSet.tightest_holes(self, edges: Set<List<Int>>) -> List<Hole<V>> {
 }
 
 fn CellSet.any_holes(self, basis: Set<List<Int>>, dimension: Int) -> List<Hole<V>> {
+  proved require every cell in basis { is_below(cell, @numbering.count()) }
+  claim share_numbering(result, @numbering)
+
   solver = boundary_solver(basis.keys())
   (own_cells, readings) =
     @readings_off(Set.of(solver.steps.map(step => step.column)), basis, dimension)
@@ -143,6 +153,8 @@ fn CellSet.sparse_chain(self, basis: Set<List<Int>>, weights: Column) -> Chain<V
 
 // The cells of one dimension that are available, or lie at any depth within one that is.
 fn CellSet.cells_on_set(self, dimension: Int) -> Set<List<Int>> {
+  claim every cell in result { is_below(cell, @numbering.count()) }
+
   var found = Set<List<Int>>()
   for cell in @cells { found.extend(cells.within(cell, dimension)) }
   found

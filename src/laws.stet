@@ -103,6 +103,7 @@ pub data Inputs<V: Key + Copy + Owned> {
   weight: Fraction,
   images: Map<V, V>,
   available: List<List<V>>,
+  dimension: Int,
 }
 
 pub fn laws_for_numbers(inputs: Inputs<Int>) { make_every_call(inputs) }
@@ -110,11 +111,12 @@ pub fn laws_for_numbers(inputs: Inputs<Int>) { make_every_call(inputs) }
 pub fn laws_for_names(inputs: Inputs<Text>) { make_every_call(inputs) }
 
 fn make_every_call<V: Key + Copy + Owned>(inputs: Inputs<V>) {
-  Inputs { chain, other, cell, swap: (i, j), weight, images, available } = inputs
+  Inputs { chain, other, cell, swap: (i, j), weight, images, available, dimension } = inputs
   _ = boundary_of_boundary(chain)
   if 0 <= i < j < cell.size { _ = weights_around_swap(chain, cell, i, j) }
   _ = merges_around_boundary<V, V>(chain, vertex => images.get(vertex) else vertex)
   _ = fill_with_known_patch(available, chain, other)
+  _ = CellSet.of(available).holes(dimension).split(chain)
 
   _ = Chain.cell(cell, weight).sub(Chain.ring(cell))
   var measurement = Measurement<V>.zero()

@@ -27,7 +27,7 @@ pub proof fn Sum.whole_at_multiple(self, scale: Int, times: Int) {
   }
 }
 
-proof fn answer_is_stored(sum: Sum, probe: Probe<Int>, key: List<Int>) {
+pub proof fn answer_is_stored(sum: Sum, probe: Probe<Int>, key: List<Int>) {
   require is_permutation(key, probe.cell), parity(probe.cell) == 0 or is_ascending(key)
   claim sum.answer(probe) == parity(probe.cell) * sum.units_on(key, probe.scale)
 
