@@ -14,9 +14,9 @@ import ./numbering { Numbering }
 import ./parity { is_ascending, zero_means_repeat }
 import ./rings { Graph }
 import ./solver { Solver }
-import ./stokes { is_boundary, total_on_boundary, zero_around_any_order }
+import ./stokes { boundary_weight, is_boundary, total_on_boundary, zero_around_any_order }
 import ./sums { Probe, Sum }
-import ./units { Unit }
+import ./units { Unit, is_whole_at, units }
 
 // The solver has a column for each cell's boundary and a row for each face, in these sets' orders.
 pub type CellSet<V: Key + Copy + Owned> {

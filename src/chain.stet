@@ -10,7 +10,7 @@ import ./stokes { boundary_weight, is_boundary }
 import ./sums { Probe, Sum }
 import ./units {
   Unit, has_units, is_whole_at, units, units_of_equal, units_of_product, units_of_signed,
-  units_of_sum,
+  units_of_sum, units_of_zero,
 }
 
 pub type Chain<V: Key + Copy + Owned> {
@@ -231,9 +231,58 @@ pub fn Chain.add_chain(edit self, other: Chain<V>) {
 
 // Adds another chain times `factor`, in place.
 internal fn Chain.add_multiple(edit self, other: Chain<V>, factor: Fraction) {
-  for at in 0..other.size() {
-    @add_cell(other.cell_at(at), other.weight_at(at).mul(factor))
+  claim every probe: Probe<V> {
+    fine = probe.finer(probe.scale)
+    if (old self).is_whole_at(fine.scale)
+        and other.is_whole_at(probe.scale)
+        and is_whole_at(factor, probe.scale) {
+      @answers(fine, (old self).answer(fine) + units(factor, probe.scale) * other.answer(probe))
+    }
   }
+
+  if factor.is_zero() {
+    prove every probe: Probe<V> {
+      if probe.scale > 0 { units(factor, probe.scale) == 0 }
+    } by {
+      units_of_zero(factor, probe.scale)
+    }
+
+    return
+  }
+
+  for at in 0..other.size() {
+    invariant every probe: Probe<V> {
+      fine = probe.finer(probe.scale)
+      if (old self).is_whole_at(fine.scale)
+          and other.is_whole_at(probe.scale)
+          and is_whole_at(factor, probe.scale) {
+        @answers(
+          fine,
+          (old self).answer(fine) + units(factor, probe.scale) * other.answer_of_first(at, probe),
+        )
+      }
+    }
+
+    @add_product(other.cell_at(at), other.weight_at(at), factor)
+  }
+}
+
+fn Chain.add_product(edit self, vertices: [V], weight: Fraction, factor: Fraction) {
+  claim every probe: Probe<V> {
+    fine = probe.finer(probe.scale)
+    if (old self).is_whole_at(fine.scale)
+        and is_whole_at(weight, probe.scale)
+        and is_whole_at(factor, probe.scale) {
+      @answers(
+        fine,
+        (old self).answer(fine) + units(factor, probe.scale) * probe.share(vertices, weight),
+      )
+    }
+  } by {
+    units_of_product(weight, factor, weight.mul(factor), probe.scale)
+  }
+
+  @add_cell(vertices, weight.mul(factor))
 }
 
 // Returns the sum. To add up many chains, use `add_chain`, which doesn't copy.

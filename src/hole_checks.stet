@@ -175,13 +175,73 @@ fn CellSet.are_zero_around_cells(self, readers: Readers<V>) -> Bool {
 }
 
 fn Holes.is_split_of(self, border: Chain<V>, weights: [Fraction], patch: Chain<V>) -> Bool {
-  if weights.size != @list.size { return false }
-  var sum = patch.boundary()
-  for at, hole in @list {
-    if not weights[at].is_zero() { sum.add_multiple(hole.border, weights[at]) }
+  claim if result { is_split(weights, patch, border, @list, @set.given.cells) }
+
+  weights.size == @list.size
+    and put_together(weights, patch, @list) == border
+    and @set.has_cells_of(patch)
+}
+
+fn put_together<V: Key + Copy + Owned>(
+  weights: [Fraction],
+  patch: Chain<V>,
+  holes: [Hole<V>],
+) -> Chain<V> {
+  require weights.size == holes.size
+  claim every unit: Unit {
+    if are_whole_at(weights, patch, holes, unit.scale) {
+      result.is_whole_at(unit.scale * unit.scale)
+        and adds_up(weights, patch, result, holes, holes.size, unit.scale)
+    }
   }
 
-  sum == border and @set.has_cells_of(patch)
+  var sum = patch.boundary()
+  for at, hole in holes {
+    invariant every unit: Unit {
+      if are_whole_at(weights, patch, holes, unit.scale) {
+        sum.is_whole_at(unit.scale * unit.scale)
+          and adds_up(weights, patch, sum, holes, at, unit.scale)
+      }
+    }
+
+    spec before = sum
+    sum.add_multiple(hole.border, weights[at])
+    prove every unit: Unit {
+      every face: AnyCell<V> {
+        if are_whole_at(weights, patch, holes, unit.scale) {
+          sum.is_whole_at(unit.scale * unit.scale)
+            and weight_in(sum.pieces(unit.scale * unit.scale), face.vertices)
+              == weight_in(before.pieces(unit.scale * unit.scale), face.vertices)
+                + units(weights[at], unit.scale) * weight_in(
+                  hole.border.pieces(unit.scale),
+                  face.vertices,
+                )
+        }
+      }
+    } by {
+      probe = Probe { cell: face.vertices, scale: unit.scale }
+      fine = probe.finer(probe.scale)
+      prove sum.answers(
+        fine,
+        before.answer(fine) + units(weights[at], unit.scale) * hole.border.answer(probe),
+      )
+    }
+
+    prove every unit: Unit {
+      if are_whole_at(weights, patch, holes, unit.scale) {
+        sum.is_whole_at(unit.scale * unit.scale)
+      }
+    } by {
+      probe = Probe<V> { cell: [], scale: unit.scale }
+      fine = probe.finer(probe.scale)
+      prove sum.answers(
+        fine,
+        before.answer(fine) + units(weights[at], unit.scale) * hole.border.answer(probe),
+      )
+    }
+  }
+
+  sum
 }
 
 // The claims above are written in terms of these definitions.
@@ -221,6 +281,69 @@ spec fn totals<V: Key + Copy + Owned>(
 ) -> Bool {
   not (measurement.is_whole_at(scale) and border.is_whole_at(scale))
     or measurement.units_along(border, scale) == expected * scale * scale
+}
+
+// The border is exactly the patch's boundary plus each hole's border times its weight, and the
+// patch uses only available cells. A weight times a hole's border is in units of 1/scale squared,
+// so the border and the patch are counted in those too.
+internal spec fn is_split<V: Key + Copy + Owned>(
+  weights: [Fraction],
+  patch: Chain<V>,
+  border: Chain<V>,
+  holes: [Hole<V>],
+  available: [List<V>],
+) -> Bool {
+  weights.size == holes.size and every unit: Unit {
+    square = unit.scale * unit.scale
+    if are_whole_at(weights, patch, holes, unit.scale) and border.is_whole_at(square) {
+      adds_up(weights, patch, border, holes, holes.size, unit.scale)
+        and uses_only(patch.pieces(square), available)
+    }
+  }
+}
+
+// This counts just the first `count` holes.
+spec fn adds_up<V: Key + Copy + Owned>(
+  weights: [Fraction],
+  patch: Chain<V>,
+  border: Chain<V>,
+  holes: [Hole<V>],
+  count: Int,
+  scale: Int,
+) -> Bool {
+  every face: AnyCell<V> {
+    weight_in(border.pieces(scale * scale), face.vertices)
+      == boundary_weight(patch.pieces(scale * scale), face.vertices)
+        + over_holes(weights, holes, count, scale, each => sign_between(each, face.vertices))
+  }
+}
+
+// Adds up the first few holes' weights, each times the total of `value` along its border.
+spec fn over_holes<V: Key + Copy + Owned>(
+  weights: [Fraction],
+  holes: [Hole<V>],
+  count: Int,
+  scale: Int,
+  value: fn([V]) -> Int,
+) -> Int {
+  if count <= 0 or count > holes.size or count > weights.size { return 0 }
+  over_holes(weights, holes, count - 1, scale, value)
+    + units(weights[count - 1], scale) * formal_sums.total(
+      holes[count - 1].border.pieces(scale),
+      value,
+    )
+}
+
+spec fn are_whole_at<V: Key + Copy + Owned>(
+  weights: [Fraction],
+  patch: Chain<V>,
+  holes: [Hole<V>],
+  scale: Int,
+) -> Bool {
+  scale > 0
+    and patch.is_whole_at(scale * scale)
+    and (every weight in weights { is_whole_at(weight, scale) })
+    and every hole in holes { hole.border.is_whole_at(scale) }
 }
 
 spec fn share_numbering<V: Key + Copy + Owned>(holes: [Hole<V>], numbering: Numbering<V>) -> Bool {

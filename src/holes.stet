@@ -61,6 +61,13 @@ pub fn CellSet.holes(take self, dimension: Int) -> Holes<V> {
 // Says how many times a border goes around each hole, and fills what's left. The weights are all
 // zero exactly when `fill` finds a patch.
 pub fn Holes.split(self, border: Chain<V>) -> Splitting<V> {
+  // This holds because each split is checked below.
+  claim if result is :split(weights, patch) {
+    is_split(weights, patch, border, @list, @set.given.cells)
+  }
+
+  claim (result is :not_closed) == not border.is_closed()
+
   if not border.is_closed() { return :not_closed }
   terms = border.terms()
   for term in terms {
