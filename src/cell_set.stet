@@ -1,5 +1,5 @@
 // The cells that are available for a patch, and the search for one.
-part cell_set_lemmas, hole_checks, holes
+part cell_set_lemmas, hole_checks, hole_lemmas, holes
 
 import ./alternating {
   AnyCell, sign_after_sorting, sign_between, sign_from_ascending, sign_with_itself,

@@ -35,26 +35,49 @@ proof fn no_patch_in_unit<V: Key + Copy + Owned>(
   require patch.is_whole_at(unit.scale), border.is_whole_at(unit.scale)
   claim not is_patch(patch, border, available)
 
-  (pieces, readings) = (patch.pieces(unit.scale), measurement.pieces(unit.scale))
   if is_patch(patch, border, available) {
-    chain.pieces_are_reduced(patch, unit.scale)
-    prove every at in 0..pieces.size {
-      measurement.units_around(pieces[at].cell, unit.scale) == 0
-    } by {
-      // A stored cell has a weight, so it has to be an available one.
-      weight_of_piece(pieces, at)
-      zero_around_used_cell(
-        measurement,
-        pieces,
-        available,
-        AnyCell { vertices: pieces[at].cell },
-        unit.scale,
-      )
-    }
-
-    weights_alternate(readings)
-    total_on_boundary(border.pieces(unit.scale), pieces, face => weight_in(readings, face))
+    zero_along_boundary(
+      measurement,
+      border.pieces(unit.scale),
+      patch,
+      available,
+      unit.scale,
+      unit.scale,
+    )
   }
+}
+
+proof fn zero_along_boundary<V: Key + Copy + Owned>(
+  measurement: Measurement<V>,
+  border: [Piece<V>],
+  patch: Chain<V>,
+  available: [List<V>],
+  patch_scale: Int,
+  scale: Int,
+) {
+  spec pieces = patch.pieces(patch_scale)
+
+  require patch.is_whole_at(patch_scale), is_boundary(border, pieces), uses_only(pieces, available)
+  require every cell in available { measurement.units_around(cell, scale) == 0 }
+
+  claim dot(border, measurement.pieces(scale)) == 0
+
+  readings = measurement.pieces(scale)
+  chain.pieces_are_reduced(patch, patch_scale)
+  prove every at in 0..pieces.size { measurement.units_around(pieces[at].cell, scale) == 0 } by {
+    // A stored cell has a weight, so it has to be an available one.
+    weight_of_piece(pieces, at)
+    zero_around_used_cell(
+      measurement,
+      pieces,
+      available,
+      AnyCell { vertices: pieces[at].cell },
+      scale,
+    )
+  }
+
+  weights_alternate(readings)
+  total_on_boundary(border, pieces, face => weight_in(readings, face))
 }
 
 proof fn zero_around_used_cell<V: Key + Copy + Owned>(

@@ -328,10 +328,7 @@ spec fn over_holes<V: Key + Copy + Owned>(
 ) -> Int {
   if count <= 0 or count > holes.size or count > weights.size { return 0 }
   over_holes(weights, holes, count - 1, scale, value)
-    + units(weights[count - 1], scale) * formal_sums.total(
-      holes[count - 1].border.pieces(scale),
-      value,
-    )
+    + units(weights[count - 1], scale) * total(holes[count - 1].border.pieces(scale), value)
 }
 
 spec fn are_whole_at<V: Key + Copy + Owned>(

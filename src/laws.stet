@@ -1,7 +1,9 @@
 // Laws about several calls, each as a function that makes them. Nothing imports this module. It's
 // only here for its proofs, which are for vertices of type Int and of type Text.
 import ./alternating { AnyCell }
-import ./cell_set { CellSet, Filling, is_patch, refusal_leaves_no_patch }
+import ./cell_set {
+  CellSet, Filling, Holes, Splitting, is_patch, is_split, refusal_leaves_no_patch, splits_agree,
+}
 import ./chain { Chain }
 import ./formal_sums { weight_in }
 import ./merges { moving_keeps_boundary }
@@ -93,6 +95,28 @@ fn fill_with_known_patch<V: Key + Copy + Owned>(
   filling
 }
 
+// Whatever weights and patch add up to a border, `split` returns those weights and no others.
+fn split_with_known_weights<V: Key + Copy + Owned>(
+  holes: Holes<V>,
+  border: Chain<V>,
+  _weights: [Fraction],
+  _patch: Chain<V>,
+) -> Splitting<V> {
+  claim every at in 0..holes.list.size {
+    if result is :split(weights, _)
+        and is_split(_weights, _patch, border, holes.list, holes.set.given.cells) {
+      weights[at].equals(_weights[at].top(), _weights[at].bottom())
+    }
+  } by {
+    if result is :split(weights, patch)
+        and is_split(_weights, _patch, border, holes.list, holes.set.given.cells) {
+      splits_agree(holes, border, weights, patch, _weights, _patch, at)
+    }
+  }
+
+  holes.split(border)
+}
+
 // A generic function is proved for the types and closures that it's called with, so the rest of
 // this file makes every call. A chain has finitely many vertices, so a Map can stand for any merge.
 pub data Inputs<V: Key + Copy + Owned> {
@@ -104,6 +128,7 @@ pub data Inputs<V: Key + Copy + Owned> {
   images: Map<V, V>,
   available: List<List<V>>,
   dimension: Int,
+  weights: List<Fraction>,
 }
 
 pub fn laws_for_numbers(inputs: Inputs<Int>) { make_every_call(inputs) }
@@ -111,12 +136,13 @@ pub fn laws_for_numbers(inputs: Inputs<Int>) { make_every_call(inputs) }
 pub fn laws_for_names(inputs: Inputs<Text>) { make_every_call(inputs) }
 
 fn make_every_call<V: Key + Copy + Owned>(inputs: Inputs<V>) {
-  Inputs { chain, other, cell, swap: (i, j), weight, images, available, dimension } = inputs
+  Inputs { chain, other, cell, swap: (i, j), weight, images, available, dimension, weights } =
+    inputs
   _ = boundary_of_boundary(chain)
   if 0 <= i < j < cell.size { _ = weights_around_swap(chain, cell, i, j) }
   _ = merges_around_boundary<V, V>(chain, vertex => images.get(vertex) else vertex)
   _ = fill_with_known_patch(available, chain, other)
-  _ = CellSet.of(available).holes(dimension).split(chain)
+  _ = split_with_known_weights(CellSet.of(available).holes(dimension), chain, weights, other)
 
   _ = Chain.cell(cell, weight).sub(Chain.ring(cell))
   var measurement = Measurement<V>.zero()
