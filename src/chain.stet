@@ -10,7 +10,7 @@ import ./stokes { boundary_weight, is_boundary }
 import ./sums { Probe, Sum }
 import ./units {
   Unit, has_units, is_whole_at, units, units_of_equal, units_of_product, units_of_signed,
-  units_of_sum, units_of_zero,
+  units_of_sum,
 }
 
 pub type Chain<V: Key + Copy + Owned> {
@@ -240,15 +240,7 @@ internal fn Chain.add_multiple(edit self, other: Chain<V>, factor: Fraction) {
     }
   }
 
-  if factor.is_zero() {
-    prove every probe: Probe<V> {
-      if probe.scale > 0 { units(factor, probe.scale) == 0 }
-    } by {
-      units_of_zero(factor, probe.scale)
-    }
-
-    return
-  }
+  if factor.is_zero() { return }
 
   for at in 0..other.size() {
     invariant every probe: Probe<V> {

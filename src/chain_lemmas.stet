@@ -50,7 +50,6 @@ internal proof fn weight_needs_key<V: Key + Copy + Owned>(chain: Chain<V>, probe
     or (not numbers.has(-1) and chain.sum.weights.has(numbers.sorted()))
 
   answer_by_numbers(chain, chain.numbering, probe)
-  unknown_vertex_has_no_weight(chain, probe)
   zero_means_repeat(numbers)
   sums.answer_is_stored(chain.sum, by_numbers(probe, chain.numbering), numbers.sorted())
 }
@@ -79,7 +78,6 @@ proof fn boundary_by_vertices<V: Key + Copy + Owned>(
   require whole.is_whole_at(scale)
   claim border.is_whole_at(scale) and is_boundary(border.pieces(scale), whole.pieces(scale))
 
-  boundary_by_numbers(whole, Probe<V> { cell: [], scale })
   prove every face: AnyCell<V> {
     weight_in(border.pieces(scale), face.vertices)
       == boundary_weight(whole.pieces(scale), face.vertices)

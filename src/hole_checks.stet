@@ -1,8 +1,6 @@
 // The checks on a list of holes, and on a split.
 part of cell_set
 
-import ./incidence { zero_on_faces }
-
 // For each cell, the positions of the holes whose measurements have a reading on it. The check
 // skips the others, since trying every measurement on every cell and border would take far longer
 // than finding them.
@@ -19,13 +17,7 @@ fn Readers.new(holes: [Hole<V>], take numbering: Numbering<V>) -> Readers<V> {
   claim identical(result.holes, holes)
 
   var by_cell = Map<List<Int>, List<Int>>()
-  for at, hole in holes {
-    invariant every done in 0..at {
-      is_listed(done, holes[done].measurement.readings.sum, by_cell)
-    }
-
-    add_reader(at, hole.measurement.readings.sum, edit by_cell)
-  }
+  for at, hole in holes { add_reader(at, hole.measurement.readings.sum, edit by_cell) }
 
   Readers { holes, numbering, by_cell }
 }
@@ -62,9 +54,6 @@ fn Readers.are_zero_around(self, cell: [V]) -> Bool {
         @holes[at].measurement.units_around(cell, unit.scale) == 0
       }
     }
-  } by {
-    readings = @holes[at].measurement.pieces(unit.scale)
-    zero_on_faces(cell, face => weight_in(readings, face))
   }
 
   for opposite in 0..cells.face_count(cell) {

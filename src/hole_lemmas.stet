@@ -77,9 +77,6 @@ proof fn weight_is_total<V: Key + Copy + Owned>(
     unit.scale,
     cell => weight_in(readings, cell),
   )
-  prove every own in 0..holes.size {
-    dot(holes[own].border.pieces(unit.scale), readings) == if own == at { square } else { 0 }
-  }
 
   only_own_hole_counts(weights, holes, holes.size, unit.scale, readings, at)
 }

@@ -37,14 +37,6 @@ pub proof fn same_around<V: Key, W: Key>(
   }
 }
 
-pub proof fn zero_on_faces<V: Key>(cell: [V], value: fn([V]) -> Int) {
-  claim if every at in 0..cell.size { value(cell.without(at)) == 0 } { around(cell, value) == 0 }
-
-  if every at in 0..cell.size { value(cell.without(at)) == 0 } {
-    prove every count in 0..=cell.size { over_faces(cell, count, value) == 0 }
-  }
-}
-
 // Two vertices can be left out of a cell in either order, and the two orders have opposite signs.
 pub proof fn faces_of_faces_cancel<V: Key>(cell: [V], value: fn([V]) -> Int) {
   claim around(cell, face => around(face, value)) == 0
