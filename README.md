@@ -1,5 +1,5 @@
 # chains
-Signed sums of oriented edges, triangles and higher cells over your own vertices, with exact fractions as weights. It takes boundaries, merges vertices, totals measurements, and either fills a loop with a patch or shows that it encloses a hole.
+Signed sums of oriented edges, triangles and higher cells over your own vertices, with exact fractions as weights. It takes boundaries, merges vertices, totals measurements, and either fills a loop with a patch or shows that it encloses a hole. It also finds the holes, with a tight ring around each, and says which ones a loop goes around.
 
 Add it to a program with `stet add DIR local/chains`, where DIR is this folder.
 
@@ -21,7 +21,29 @@ fn main() {
 }
 ```
 
-demo/main.stet also repairs a mesh and checks a flow.
+List the holes once, and then split any number of borders by them:
+
+```stet
+import local/chains { CellSet, Chain }
+
+fn main() {
+  available = CellSet<Text>.of([["a", "b", "c"], ["c", "d"], ["d", "a"]])
+  Console.print("{available.hole_count(1)}")  // 1
+
+  holes = available.holes(1)
+  for hole in holes.list {
+    if hole.ring is some(ring) { Console.print(ring.join(" ")) }  // c a d
+  }
+
+  match holes.split(Chain<Text>.ring(["a", "b", "c", "d"])) {
+    :split(weights, patch) => Console.print("{weights} and {patch}")  // [-1] and [a, b, c]
+    :not_closed => Console.print("it has loose ends")
+    :off_set(cell) => Console.print("{cell} is off the set")
+  }
+}
+```
+
+A ring may run either way, and this one runs against the border, so its weight is -1. demo/main.stet also repairs a mesh, checks a flow and names the sensors around each gap.
 
 ## The calls
 A vertex can be of any type that can be a Map's key, such as an integer, a text, a record or a variant. A float can't be, so number your points, or convert their coordinates with `Fraction.from_float`. A cell is a list of one or more vertices: two make an edge, three a triangle, and four a tetrahedron (not a square). Swapping two of them flips the cell's sign. An empty cell panics, except in `weight`, `reading` and `has`, which just don't find it. `Fraction(n, 0)` panics too.
@@ -45,13 +67,36 @@ A vertex can be of any type that can be a Map's key, such as an integer, a text,
 |-|-|
 | `of(cells)`, `has(vertices)` | The available cells. `of` does the elimination, so keep the set to fill several borders. |
 | `fill(border)` | Returns `:patch(chain)`, or refuses with `:hole(measurement)` or `:not_closed(measurement)`. Triangles fill loops, tetrahedra fill surfaces, and edges fill supplies and demands with a flow. |
+| `hole_count(dimension)` | Counts the holes without listing them: 0 for separate parts, 1 for loops, 2 for cavities, and so on. |
+| `holes(dimension)` | Lists them, as a `Holes`. That keeps the set, which is copied if you go on using it. |
 
 A refusal's measurement totals zero around every available cell, but not along the border. It would total zero along any patch's boundary, so no patch can exist.
+
+A border *lies on* the set if each of its cells is listed, or is within a listed cell at any depth. A *hole* is such a border that's closed, and that `fill` refuses. The count is the most holes of which no weighted sum can be filled, unless its weights are all zero. Patches still use only listed cells, so list the edges too if you want triangles to join the parts of dimension 0.
+
+| `Holes<V>` | |
+|-|-|
+| `list` | Each `Hole` has a `border`, and a `measurement` that totals zero around every available cell, 1 along that border and 0 along the others. In dimension 0, a border is one vertex. In dimension 1, it's a ring, and `ring` has its vertices in order. The rings have the fewest possible edges in all, and come shortest first. Higher borders needn't be the smallest. |
+| `split(border)` | Returns `:split(weights, patch)`, where the border is the patch's boundary plus each hole's border times its weight. The weights are all zero exactly when `fill` finds a patch. It refuses loose ends with `:not_closed`, and otherwise a cell that's off the set or of another dimension with `:off_set(cell)`. |
 
 A `Fraction` is made by `Fraction(3)`, `Fraction(3, 4)`, `from_float` or `from_big`. It has `add`, `sub`, `mul`, `div`, `neg`, `compare`, `sign`, `is_zero`, `is_whole`, `numerator`, `denominator` and `to_float`.
 
 ## Speed
 On shuffled meshes, grids and sensor networks of a million cells, `CellSet.of` took 3 to 9 seconds and about 1 GB, and `fill` took under 4 seconds. Each `fill` goes over the whole set, however small its border is. Random triangles with no geometry can be far slower, since the matrix fills in and its fractions grow: 5,000 took 3 seconds, and 8,450 took 25. To time these, build bench/main.stet and run it with arguments such as `torus 708`.
+
+Holes cost nothing until you ask for them. These times are in seconds, for the loop holes of shuffled sets. To repeat them, add the dimension to the benchmark's arguments, as in `gaps 302 1`.
+
+| Set | Arguments | Holes | `of` | `hole_count` | `holes` | `split` |
+|-|-|-:|-:|-:|-:|-:|
+| A sheet of 180,000 triangles with small gaps | `gaps 302 1` | 200 | 0.7 | 0.4 | 1.6 | 0.25 |
+| The same with a million triangles | `gaps 708 1` | 200 | 5 | 3 | 12 | 2 |
+| 3,000 sensors with 50,000 triangles | `dropped 3000 1` | 132 | 0.2 | 0.01 | 0.4 | 0.01 |
+| 60,000 sensors with a million triangles | `dropped 60000 1` | 2,951 | 7 | 0.7 | 23 | 0.4 |
+
+Three kinds of shape are slow:
+- **Long rings on a wide surface.** The search covers all that's within half a ring's length, from many places. A torus of 20,000 triangles took 0.4 seconds to list, one of 80,000 took 7, and one of 180,000 took 39.
+- **Thousands of loop holes,** as when edges or tetrahedra are listed without triangles. Each measurement has to reach from its hole to the outside, so together they can be far larger than the set. A grid of 180,000 pipes has 89,401 holes, which took 13 seconds and 1.3 GB. A ladder of 9,000 pipes took 6 seconds, 4,000 random pipes took 15, and two hubs that share 20,000 neighbors took 15. Counting and splitting stay quick.
+- **Random or very wide cells.** 5,000 random triangles took 6 seconds to list their loops, and 12 for their cavities. Counting goes through every cell of that dimension on the set, so it takes longer than `of` where those far outnumber the listed ones. One cell of 100 vertices holds 160,000 triangles.
 
 An exact total grows with each new denominator, and each term takes time in proportion to its length. With random denominators up to a million, 10,000 readings took 0.2 seconds to total, and 40,000 took 1.6.
 
@@ -63,18 +108,24 @@ An exact total grows with each new denominator, and each term takes time in prop
 - The boundary of a boundary is exactly zero, and merging before or after taking a boundary gives the same chain.
 - `total` and `total_around` are the exact sums of weight times reading.
 - A `CellSet` has exactly the cells that it was given, apart from those that repeat a vertex.
+- `split` returns `:not_closed` exactly when the border isn't closed.
 - Adding, subtracting, multiplying, dividing and `compare` are exact on fractions of any size, and `is_whole` says whether the denominator is 1.
 
 The proofs about merging are for an `image` that looks each vertex up in a Map, which can be any Map from Int to Int or from Text to Text.
 
-**Checked on every call** of `fill`, which panics rather than return a wrong answer. It's proved that no answer which breaks one of these rules gets past the checks:
+**Checked on every call** of `fill`, `holes` and `split`, which panic rather than return a wrong answer. It's proved that no answer which breaks one of these rules gets past the checks:
 - A patch has exactly the requested border as its boundary, and uses only cells that were given to `CellSet.of`.
 - A refusal's measurement totals zero around each of those cells, and something else along the border. So a border that they can fill is never refused.
+- Each hole's border is closed. Its measurement totals zero around every cell that was given, 1 along that border, and 0 along the other holes' borders.
+- A split has a weight for each hole, and a patch of cells that were given. The border is exactly the patch's boundary plus each hole's border times its weight. It's proved from these rules that no other weights would fit, so no hole is counted twice.
 
 **Only tested,** mostly against a slow model:
 - That `fill` always reaches an answer that passes its checks. Nothing is proved of the elimination, or that any call ends without a panic.
+- That no hole is missed: `holes` always reaches a list that passes its checks, `hole_count` is right, and every closed border on the set gets a split. A missed hole would make `split` panic.
+- That the rings have the fewest edges, against a model that tries every ring. Also that they come shortest first and match `ring`, that borders lie on the set and are one vertex in dimension 0, and that the same cells give the same holes.
+- That `:off_set` is only given for a cell that's off the set, and that a split's weights are all zero exactly when `fill` finds a patch.
 - Merges that change the type of vertex, fail or have effects, and that `image` is called once for each vertex.
 - Printing, that `terms` turns each cell so that its weight is positive, and a measurement's `zero`, `terms` and `==`, which just call a chain's.
 - That fractions are in lowest terms, and their conversions from and to floats. A fraction's `==` and `is_whole` rely on lowest terms, but a chain's `==` and the checks in `fill` don't.
 
-To read the proofs, start with src/laws.stet and the definitions at the end of src/chain.stet. They describe a chain by the caller's own vertices, whatever numbers it gave them.
+To read the proofs, start with src/laws.stet and the definitions at the end of src/chain.stet, src/cell_set.stet and src/hole_checks.stet. They describe a chain by the caller's own vertices, whatever numbers it gave them.
