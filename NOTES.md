@@ -1,7 +1,8 @@
 # Notes
 
 ## Open questions about the spec
-None.
+- Should a known ring be kept when a shorter one would do? The ticket keeps each ring that's still a hole, but it doesn't lift rule 10, so that rule wins. A gap that shrinks to a ring of fewer edges therefore comes back as new. Keeping the old ring would mean giving up rule 10 whenever rings are given.
+- Which known rings should be kept when they count a hole twice, as two rings around one gap do? The ticket would keep both, which rules 8 and 9 forbid. For now the shorter wins, and then the one that was given first.
 
 ## Rules that must always hold
 1. The boundary of a boundary is exactly zero.
@@ -14,6 +15,8 @@ None.
 8. No hole is missed or counted twice: every closed border of that dimension on the set splits exactly, and only one choice of weights fits.
 9. Each hole's measurement totals zero around every available cell, 1 along its own border, and 0 along the others'.
 10. No other choice of rings for the holes of dimension 1 has fewer edges in all.
+11. A hole that's marked as known has exactly the ring that was given at that position.
+12. A set that's given its own rings back lists the same rings in the same order, however its cells are ordered or turned.
 
 ## Other rules
 - A cell that repeats a vertex is zero. Adding it to a chain, giving it a reading or listing it as available does nothing, so it doesn't put its vertices or edges on the set either.
@@ -24,5 +27,6 @@ None.
 - A cell that's listed twice as available, in either orientation, counts once.
 - If several patches fit, `fill` and `split` return any one. It needn't be the smallest, or have whole weights where another does.
 - A dimension with no cells, or below zero, has no holes. Only the zero chain splits there.
-- The same list of cells always gives the same holes. In another order, it may break ties and turn rings differently.
+- The same lists of cells and known rings always give the same holes. With the cells in another order, new rings may break ties and turn differently.
+- A known ring takes the place of just one ring, of its own length. The new rings are among those that would be listed if none were given, and keep their order.
 - Terms are listed and printed in no promised order, with each cell turned so that its weight is positive. Only a lone vertex can show a negative weight.
