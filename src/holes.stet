@@ -8,6 +8,7 @@ pub data Hole<V: Key + Copy + Owned> {
   border: Chain<V>,
   measurement: Measurement<V>,
   ring: List<V>? = none,  // In dimension 1, the border's vertices in the order that it runs.
+  known: Int? = none,     // Its ring's position among those given to `holes`, or none if it's new.
 }
 
 // All the holes of one dimension. The solver has a row for each cell of the basis, and a column for
@@ -44,12 +45,17 @@ pub fn CellSet.hole_count(self, dimension: Int) -> Int {
 // dimension 1, the borders are rings with the fewest possible edges in all, and come shortest
 // first.
 //
+// `known` has rings to keep, such as those of an earlier list. Each replaces a ring of its own
+// length, and they come before the new rings of that length, in the order given. One is passed over
+// if it isn't a ring on the set, can be filled, would add edges to the list, or would count a hole
+// twice with those kept before it. Outside dimension 1, they're all passed over.
+//
 // The answer keeps the set, which is copied if the caller goes on using it.
-pub fn CellSet.holes(take self, dimension: Int) -> Holes<V> {
+pub fn CellSet.holes(take self, dimension: Int, known: [List<V>] = []) -> Holes<V> {
   claim identical(result.set.given.cells, (old self).given.cells)
 
   basis = Set.of(@cells_on_set(dimension).into_list().sorted())
-  list = if dimension == 1 { @tightest_holes(basis) } else { @any_holes(basis, dimension) }
+  list = if dimension == 1 { @tightest_holes(basis, known) } else { @any_holes(basis, dimension) }
   if not @tells_apart(list) { panic("the holes' measurements don't fit") }
 
   var columns = @boundaries_on(basis, dimension)
@@ -81,16 +87,17 @@ pub fn Holes.split(self, border: Chain<V>) -> Splitting<V> {
   :split(weights, patch)
 }
 
-fn CellSet.tightest_holes(self, edges: Set<List<Int>>) -> List<Hole<V>> {
+fn CellSet.tightest_holes(self, edges: Set<List<Int>>, known: [List<V>]) -> List<Hole<V>> {
   proved require every cell in edges { is_below(cell, @numbering.count()) }
   claim share_numbering(result, @numbering)
 
   graph = Graph(@numbering.count(), edges)
   (_, readings) = @readings_off(graph.forest(), edges, 1)
-  graph.shortest_rings(readings).map(found => {
+  numbered = known.map(ring => @numbering.find(ring))
+  graph.shortest_rings(readings, numbered).map(found => {
     ring = @numbering.vertices_of(found.vertices)
     measurement = Measurement.of(@sparse_chain(edges, found.readings))
-    Hole { border: Chain.ring(ring), measurement, ring }
+    Hole { border: Chain.ring(ring), measurement, ring, known: found.known }
   })
 }
 

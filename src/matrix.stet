@@ -58,9 +58,8 @@ pub fn Matrix.eliminate_next(edit self) -> Step? {
   Step { row, column, pivot, others, multiples }
 }
 
-// Scales one column so that it totals 1 along a target, and subtracts multiples of it from the
-// others so that they total 0. Its own total mustn't be 0 to begin with.
-pub fn Matrix.single_out(edit self, own: Int, target: Column) {
+// Each column's total along a target, leaving out those that are 0.
+pub fn Matrix.totals_along(self, target: Column) -> Column {
   var totals = Column()
   for row, weight in target {
     for column in @rows[row] {
@@ -69,13 +68,20 @@ pub fn Matrix.single_out(edit self, own: Int, target: Column) {
     }
   }
 
+  totals.retain((_, total) => not total.is_zero())
+  totals
+}
+
+// Scales one column so that it totals 1 along a target, and subtracts multiples of it from the
+// others so that they total 0. Its own total mustn't be 0 to begin with.
+pub fn Matrix.single_out(edit self, own: Int, target: Column) {
+  var totals = @totals_along(target)
   own_total = totals.swap_remove(own) else panic("the column meets the target")
   entries = @columns[own].map((row, entry) => {
     (row, entry.div(own_total) else panic("its total isn't zero"))
   })
 
   for column, total in totals {
-    if total.is_zero() { continue }
     for (row, entry) in entries { @subtract(row, column, entry.mul(total)) }
     @column_queue.push((@columns[column].size, column), is_shorter)
   }

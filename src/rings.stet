@@ -5,6 +5,8 @@
 // No list of rings is shorter. Take a best list that has the rings found so far. The next one is a
 // sum of that list's, so its readings must also see one of the rings in that sum, which can't be
 // shorter and isn't one of those found. Exchanging the two leaves a best list.
+//
+// The same exchange then puts in the rings that the caller already knows.
 import ./fraction { Fraction }
 import ./matrix { Column, Matrix }
 
@@ -14,7 +16,10 @@ pub type Graph { edges: read Set<List<Int>>, links: List<List<Link>> }
 data Link { to: Int, edge: Int }
 
 // The readings total 1 along this ring, and 0 along the others in its list.
-pub data Ring { vertices: List<Int>, readings: Column }
+pub data Ring { vertices: List<Int>, known: Int?, readings: Column }
+
+// The ring that stands for a hole so far, and its position among the known rings if it's one.
+data Choice { vertices: List<Int>, known: Int? }
 
 pub fn Graph.new(vertex_count: Size, edges: read Set<List<Int>>) -> Graph {
   var links = List.filled(vertex_count, List<Link>())
@@ -48,28 +53,50 @@ pub fn Graph.forest(self) -> Set<Int> {
   forest
 }
 
-// Returns a ring for each set of readings, shortest first. No weighted sum of the sets may total
-// zero along every ring.
-pub fn Graph.shortest_rings(self, take readings: List<Column>) -> List<Ring> {
-  var matrix = Matrix(@edges.size, readings), search = Search(self), found = List<List<Int>>()
+// Returns a ring for each set of readings, using as many of the known rings as a best list can.
+// They come shortest first, and known rings come first among those of one length, in their order.
+// No weighted sum of the sets may total zero along every ring.
+pub fn Graph.shortest_rings(self, take readings: List<Column>, known: [List<Int>?]) -> List<Ring> {
+  var matrix = Matrix(@edges.size, readings), search = Search(self), found = List<Choice>()
   for own in 0..matrix.columns.size {
     vertices = search.shortest_ring(self, matrix.columns[own])
-    matrix.single_out(own, @signs_along(vertices))
-    found.push(vertices)
+    matrix.single_out(own, @signs_along(vertices) else panic("the search finds only rings"))
+    found.push(Choice { vertices, known: none })
   }
 
-  var rings =
-    List.filled_by(found.size, at => { Ring { vertices: found[at], readings: matrix.columns[at] } })
+  for position, ring in known {
+    vertices = ring else continue
+    signs = @signs_along(vertices) else continue
+    own = place_for(signs, found, matrix) else continue
+    matrix.single_out(own, signs)
+    found[own] = Choice { vertices, known: position }
+  }
 
-  rings.sort_by_int(ring => ring.vertices.size)
+  var rings = List.filled_by(found.size, at => {
+    Ring { vertices: found[at].vertices, known: found[at].known, readings: matrix.columns[at] }
+  })
+
+  rings.sort_by(ring => (ring.vertices.size, ring.known else known.size))
   rings
 }
 
-fn Graph.signs_along(self, ring: [Int]) -> Column {
+// Finds a new ring that a known one can replace. That has to be in the known ring's sum, or a hole
+// would be counted twice, and as long as it, or the list would grow. If several are, the one with
+// the fewest readings adds least to the others'.
+fn place_for(signs: Column, found: [Choice], matrix: Matrix) -> Int? {
+  matrix.totals_along(signs)
+    .keys()
+    .filter(at => found[at].known is none and found[at].vertices.size == signs.size)
+    .min_by(at => matrix.columns[at].size)
+}
+
+// The way that a ring runs along each of its edges, or none if it isn't a ring of this graph.
+fn Graph.signs_along(self, ring: [Int]) -> Column? {
+  if ring.size < 3 or Set.of(ring).size < ring.size { return none }
   var signs = Column()
   for at, from in ring {
     to = ring[(at + 1) % ring.size]
-    edge = @edges.position([min(from, to), max(from, to)]) else panic("a ring follows edges")
+    edge = try @edges.position([min(from, to), max(from, to)])
     signs[edge] = Fraction((to - from).sign())
   }
 

@@ -3,19 +3,31 @@ import random
 
 pub fn lettered(words: Str) -> List<List<Char>> { words.words().map(word => word.char_list()) }
 
-// A sheet of 7 by 7 squares, with a gap of one square and a gap of four. All of its triangles run
-// counterclockwise.
+// It has a gap of one square and a gap of four.
 pub fn sheet_with_two_gaps() -> List<List<(Int, Int)>> {
+  sheet_without([(1, 1), (4, 4), (4, 5), (5, 4), (5, 5)])
+}
+
+// A sheet of 7 by 7 squares, less some of them. All of its triangles run counterclockwise.
+pub fn sheet_without(squares: [(Int, Int)]) -> List<List<(Int, Int)>> {
   var cells = List<List<(Int, Int)>>()
   for x in 0..7 {
     for y in 0..7 {
-      if [(1, 1), (4, 4), (4, 5), (5, 4), (5, 5)].has((x, y)) { continue }
+      if squares.has((x, y)) { continue }
       cells.push([(x, y), (x + 1, y), (x + 1, y + 1)])
       cells.push([(x, y), (x + 1, y + 1), (x, y + 1)])
     }
   }
 
   cells
+}
+
+// That sheet's outer rim, running counterclockwise.
+pub fn sheet_rim() -> List<(Int, Int)> {
+  List.filled_by(7, at => (at, 0))
+    + List.filled_by(7, at => (7, at))
+    + List.filled_by(7, at => (7 - at, 7))
+    + List.filled_by(7, at => (0, 7 - at))
 }
 
 pub fn torus() -> List<List<Int>> { turns([0, 1, 3], 7) + turns([0, 2, 3], 7) }

@@ -41,10 +41,7 @@ test "a cell that repeats a vertex puts nothing on the set" {
 
 test "a sheet's rim goes once around each gap" {
   sheet = sets.sheet_with_two_gaps()
-  rim = List.filled_by(7, at => (at, 0))
-    + List.filled_by(7, at => (7, at))
-    + List.filled_by(7, at => (7 - at, 7))
-    + List.filled_by(7, at => (0, 7 - at))
+  rim = sets.sheet_rim()
   holes = CellSet.of(sheet).holes(1)
   :split(weights, patch) = holes.split(Chain.ring(rim)) else panic("the rim is on the sheet")
   expect weights

@@ -1,0 +1,96 @@
+import chains { CellSet, Chain, Fraction, Holes }
+import ./sets { lettered }
+
+fn ring(letters: Str) -> Chain<Char> { Chain.ring(letters.char_list()) }
+
+fn cell(letters: Str) -> Chain<Char> { Chain.cell(letters.char_list()) }
+
+fn holes_of(cells: Str, known: Str) -> Holes<Char> {
+  CellSet.of(lettered(cells)).holes(1, lettered(known))
+}
+
+fn rings_in<V: Key + Copy + Owned>(holes: Holes<V>) -> List<List<V>> {
+  holes.list.filter_map(hole => hole.ring)
+}
+
+fn marks_in<V: Key + Copy + Owned>(holes: Holes<V>) -> List<Int?> {
+  holes.list.map(hole => hole.known)
+}
+
+test "a known ring keeps its first vertex and its direction, which a split's weight follows" {
+  (known, weight) = each(("dac", 1), ("dca", -1))
+  holes = holes_of("abc cd da", known)
+  expect rings_in(holes) == lettered(known) and marks_in(holes) == [0]
+  expect holes.split(ring("abcd")) == :split([Fraction(weight)], cell("abc"))
+}
+
+test "either of two rings that tie is kept" {
+  (known, patch) = each(("abcd", Chain<Char>.zero()), ("axcd", cell("abx").add(cell("bcx"))))
+  holes = holes_of("abx bcx cd da", known)
+  expect rings_in(holes) == lettered(known) and marks_in(holes) == [0]
+  expect holes.split(ring("abcd")) == :split([Fraction(1)], patch)
+}
+
+test "rings come shortest first, and known ones first among those of one length" {
+  sheet = sets.sheet_without([(1, 1), (4, 1), (4, 4), (4, 5), (5, 4), (5, 5)])
+  known: List<List<(Int, Int)>> = [
+    [(4, 4), (5, 4), (6, 4), (6, 5), (6, 6), (5, 6), (4, 6), (4, 5)],
+    [(5, 2), (5, 1), (4, 1), (4, 2)],
+  ]
+
+  holes = CellSet.of(sheet).holes(1, known)
+  rings = rings_in(holes)
+  expect marks_in(holes) == [1, none, 0] and rings[0] == known[1] and rings[2] == known[0]
+  expect rings[1].sorted() == [(1, 1), (1, 2), (2, 1), (2, 2)]
+  :split(weights, _) = holes.split(Chain.ring(sets.sheet_rim())) else panic("it's on the sheet")
+  expect weights == [Fraction(-1), holes.list[1].border.weight([(1, 1), (2, 1)]), Fraction(1)]
+}
+
+test "a ring that's filled, off the set, too short or repeats a vertex is passed over" {
+  set = CellSet.of(lettered("abc cd de ec"))
+  known = ["abc", "cdz", "cd", "", "cdec", "edc"].map(word => word.char_list())
+  (all, five) = (set.holes(1, known), set.holes(1, known[..5]))
+  expect rings_in(all) == lettered("edc") and marks_in(all) == [5]
+  expect marks_in(five) == [none] and rings_in(five)[0].sorted() == ['c', 'd', 'e']
+}
+
+test "so is one with a missing edge between the set's vertices, and a figure of eight" {
+  cells = "ab bc ca ad de ea pq qr rs st tu up xxy"
+  known = each("abd", "bad", "dba", "pqrsut", "abx", "abcade", "abcabc", "aab", "a")
+  expect holes_of(cells, known).list == holes_of(cells, "").list
+}
+
+test "a torus keeps two known rings, and splits by them" {
+  holes = CellSet.of(sets.torus()).holes(1, [[0, 2, 4], [0, 1, 2]])
+  expect rings_in(holes) == [[0, 2, 4], [0, 1, 2]] and marks_in(holes) == [0, 1]
+  expect holes.split(Chain<Int>.ring([0, 1, 2, 3, 4, 5, 6])) is :split(weights, _)
+    and weights == [Fraction(1), Fraction(3)]
+}
+
+test "a known ring that halves can fill is passed over" {
+  expect CellSet.of(sets.projective_plane()).holes(1, [[1, 2, 4]]).list.is_empty()
+}
+
+test "of known rings that would count a hole twice, the first are kept" {
+  expect marks_in(holes_of("abx bcx cd da", "axcd {each("axcd", "dcxa", "abcd")}")) == [0]
+
+  // Any three of a tetrahedron's rings add up to the fourth.
+  expect marks_in(holes_of("abcd ef fg ge", "bcd abc acd abd gfe")) == [0, 1, 2, 4]
+}
+
+test "a known ring gives way to a shorter one, and a split says which" {
+  holes = holes_of("abc cd da", "abcd")
+  expect marks_in(holes) == [none] and rings_in(holes)[0].sorted() == ['a', 'c', 'd']
+  expect holes.split(ring("abcd")) is :split([weight], _) and not weight.is_zero()
+  expect marks_in(holes_of("abc cd da", "abcd dac")) == [1]
+}
+
+test "a known ring around two gaps is kept if it's as short as the ring of one" {
+  expect marks_in(holes_of("ab bc ax xc cd de ea", "{each("abcde", "axcde")}")) == [none, 0]
+}
+
+test "known rings change nothing outside dimension 1" {
+  (set, dimension) = (CellSet.of(sets.torus()), each(-1, 0, 2, 3))
+  holes = set.holes(dimension, [[0], [0, 2, 4]]).list
+  expect holes == set.holes(dimension).list and holes.all(hole => hole.known is none)
+}
