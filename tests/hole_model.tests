@@ -83,27 +83,48 @@ pub fn model_count(listed: [List<Int>], dimension: Int) -> Int {
   closed - boundaries_of(listed_in(listed, dimension + 1)).rows.size
 }
 
-// The lengths of a best list of rings. It goes through every ring, shortest first, and keeps each
-// one that isn't a sum of those that it kept and the boundaries of available triangles.
 pub fn model_ring_sizes(listed: [List<Int>]) -> List<Int> {
-  (edges, count) = (lying_on(listed, 1), model_count(listed, 1))
-  var span = boundaries_of(listed_in(listed, 2)), sizes = List<Int>(), paths = copy edges
-  while sizes.size < count {
-    expect not paths.is_empty()
-    paths = paths.flat_map(path => longer_paths(path, edges))
-    for path in paths {
-      if not edges.has([path[0], path[path.size - 1]]) { continue }
-      var weights = Weights()
-      for at, from in path {
-        to = path[(at + 1) % path.size]
-        weights[[min(from, to), max(from, to)]] = (to - from).sign()
-      }
+  model_rings(listed, []).map(((size, _)) => size)
+}
 
-      if span.add(weights) { sizes.push(path.size) }
+// The lengths of a best list of rings, and their positions among the known ones. It goes through
+// every ring, shortest first and then known first, and keeps each one that isn't a sum of those
+// that it kept and the boundaries of available triangles.
+pub fn model_rings(listed: [List<Int>], known: [List<Int>]) -> List<(Int, Int?)> {
+  (edges, count) = (lying_on(listed, 1), model_count(listed, 1))
+  var span = boundaries_of(listed_in(listed, 2)), kept = List<(Int, Int?)>(), paths = copy edges
+  while kept.size < count {
+    paths = paths.flat_map(path => longer_paths(path, edges))
+    expect not paths.is_empty()
+    size = paths[0].size
+    for position, ring in known {
+      if ring.size == size and is_ring(ring, edges) and span.add(weights_along(ring)) {
+        kept.push((size, position))
+      }
+    }
+
+    for path in paths {
+      if edges.has([path[0], path[size - 1]]) and span.add(weights_along(path)) {
+        kept.push((size, none))
+      }
     }
   }
 
-  sizes
+  kept
+}
+
+fn is_ring(ring: [Int], edges: [List<Int>]) -> Bool {
+  Set.of(ring).size == ring.size and weights_along(ring).all((edge, _) => edges.has(edge))
+}
+
+fn weights_along(ring: [Int]) -> Weights {
+  var weights = Weights()
+  for at, from in ring {
+    to = ring[(at + 1) % ring.size]
+    weights[[min(from, to), max(from, to)]] = (to - from).sign()
+  }
+
+  weights
 }
 
 // A path starts at its lowest vertex, and repeats none.

@@ -1,5 +1,7 @@
 import chains { CellSet, Chain, Fraction, Holes }
-import ./sets { lettered }
+import random
+import ./hole_model { adds_up, expect_holes, lying_on, model_rings }
+import ./sets { AnySet, lettered }
 
 fn ring(letters: Str) -> Chain<Char> { Chain.ring(letters.char_list()) }
 
@@ -93,4 +95,78 @@ test "known rings change nothing outside dimension 1" {
   (set, dimension) = (CellSet.of(sets.torus()), each(-1, 0, 2, 3))
   holes = set.holes(dimension, [[0], [0, 2, 4]]).list
   expect holes == set.holes(dimension).list and holes.all(hole => hole.known is none)
+}
+
+// Walks at random until it meets its own path. At a dead end, it returns a path that isn't a ring.
+fn wander(edges: [List<Int>], edit rng: random.Rng) -> List<Int> {
+  var path = copy (rng.choice(edges) else return [])
+  loop {
+    (before, last) = (path[path.size - 2], path[path.size - 1])
+    onward = edges.filter(edge => edge.has(last) and not edge.has(before))
+    next = (rng.choice(onward) else return path).sum() - last
+    if path.find(next) is some(start) { return copy path[start..] }
+    path.push(next)
+  }
+}
+
+// Rings that tie, repeat, wander or can be filled, and those of a set that has since changed.
+fn drawn_rings(listed: [List<Int>], edit rng: random.Rng) -> List<List<Int>> {
+  edges = lying_on(listed, 1)
+  var rings = List.filled_by(20, _ => wander(edges, edit rng))
+  for _ in 0..2 {
+    earlier = listed.filter(_ => rng.below(8) > 0) + [[rng.below(20), rng.below(20)]]
+    rings.extend(rings_in(CellSet.of(sets.shuffled(earlier, edit rng)).holes(1)))
+  }
+
+  rng.shuffle(edit rings)
+  rings.truncate(rng.below(rings.size + 1))
+  rings
+}
+
+fn expect_known_rings(listed: [List<Int>], known: [List<Int>], edit rng: random.Rng) {
+  set = CellSet.of(listed)
+  (holes, usual) = (set.holes(1, known), rings_in(set.holes(1)))
+  expect holes.list.map(hole => (hole.border.size(), hole.known)) == model_rings(listed, known)
+  expect_holes(holes.list, listed, 1)
+
+  var new = List<List<Int>>()
+  for hole in holes.list {
+    vertices = hole.ring else panic("every hole of dimension 1 has one")
+    expect hole.border == Chain.ring(vertices)
+    if hole.known is some(position) {
+      expect vertices == known[position]
+    } else {
+      new.push(vertices)
+    }
+  }
+
+  expect new == usual.filter(vertices => new.has(vertices))
+  for border in usual.map(vertices => Chain.ring(vertices)) {
+    expect holes.split(border) is :split(weights, patch)
+      and adds_up(border, holes.list, weights, patch)
+  }
+
+  for own in [usual, rings_in(holes)] {
+    again = CellSet.of(sets.shuffled(listed, edit rng)).holes(1, own)
+    expect rings_in(again) == own
+    for at, hole in again.list { expect hole.known == at }
+  }
+}
+
+test "any set keeps the rings that the model does, and all of its own" (
+  set: AnySet,
+  others: AnySet,
+) {
+  listed = sets.numbered(set)
+  var rng = random.new(1)
+  known = sets.numbered(others) + drawn_rings(listed, edit rng)
+  expect_known_rings(listed, known, edit rng)
+}
+
+test "surfaces and networks keep the rings that the model does, and all of their own" {
+  seed = each(0..300)
+  listed = sets.drawn_set(seed)
+  var rng = random.new(seed)
+  known = drawn_rings(listed, edit rng)
+  expect_known_rings(listed, known, edit rng)
 }

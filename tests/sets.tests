@@ -61,6 +61,11 @@ pub fn drawn_set(seed: Int) -> List<List<Int>> {
   }
 
   if seed % 4 == 3 { _ = cells.swap_remove(rng.below(cells.size)) }
+  shuffled(cells, edit rng)
+}
+
+// The same cells in another order, with some of them turned.
+pub fn shuffled(take cells: List<List<Int>>, edit rng: random.Rng) -> List<List<Int>> {
   rng.shuffle(edit cells)
   for edit cell in cells { rng.shuffle(edit cell) }
   cells
