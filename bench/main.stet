@@ -1,5 +1,6 @@
 // Times the search on one large shape. Its arguments are the shape's name and its side. If a
-// dimension follows, it also times counting those holes, listing them and splitting the border.
+// dimension follows, it also times counting those holes, listing them and splitting the border. In
+// dimension 1, it then gives the rings back to the same cells in another order.
 import chains { CellSet, Chain }
 import ./shapes
 
@@ -38,11 +39,16 @@ fn main() -> u8 {
   times =
     "{(prepared - started).ms()} ms to prepare, {(Clock.monotonic() - prepared).ms()} ms to fill"
   Console.print("{name}: {shape.cells.size} cells, {times}, {answer}")
-  if dimension is some(asked) { time_holes(available, asked, shape.border) }
+  if dimension is some(asked) {
+    rings = time_holes(available, asked, shape.border)
+    if asked == 1 { time_known_rings(shape, rings) }
+  }
+
   0
 }
 
-fn time_holes(available: CellSet<Int>, dimension: Int, border: Chain<Int>) {
+// Returns the holes' rings.
+fn time_holes(available: CellSet<Int>, dimension: Int, border: Chain<Int>) -> List<List<Int>> {
   started = Clock.monotonic()
   count = available.hole_count(dimension)
   counted = Clock.monotonic()
@@ -62,6 +68,20 @@ fn time_holes(available: CellSet<Int>, dimension: Int, border: Chain<Int>) {
   }
 
   Console.print("{answer}, {(Clock.monotonic() - listed).ms()} ms to split")
+  holes.list.filter_map(hole => hole.ring)
+}
+
+fn time_known_rings(shape: shapes.Shape, rings: [List<Int>]) {
+  available = CellSet.of(shape.rearranged_cells())
+  started = Clock.monotonic()
+  holes = available.holes(1, rings)
+  time = Clock.monotonic() - started
+  var kept = 0
+  for at, hole in holes.list {
+    if hole.known == at and hole.ring == rings[at] { kept += 1 }
+  }
+
+  Console.print("{kept} rings kept in place, {time.ms()} ms to list again")
 }
 
 fn usage() -> u8 {

@@ -4,6 +4,14 @@ import random
 
 pub data Shape { cells: List<List<Int>>, border: Chain<Int> }
 
+// The shape's cells in another order, with some of them turned.
+pub fn Shape.rearranged_cells(self) -> List<List<Int>> {
+  var cells = copy @cells, rng = random.new(5)
+  rng.shuffle(edit cells)
+  for edit cell in cells { rng.shuffle(edit cell) }
+  cells
+}
+
 // A square of triangles, and its rim. It has a patch unless it's punctured.
 pub fn sheet(side: Int, is_punctured: Bool) -> Shape {
   var cells = grid(side, (x, y) => x * (side + 1) + y)
