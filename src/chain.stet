@@ -137,14 +137,7 @@ pub fn Chain.path(vertices: [V]) -> Chain<V> {
 
 // The edges from each vertex to the next, and from the last back to the first.
 pub fn Chain.ring(vertices: [V]) -> Chain<V> {
-  claim every probe: Probe<V> {
-    if probe.scale > 0 {
-      result.answers(
-        probe,
-        probe.scale * crossings(vertices + vertices[..min(1, vertices.size)], probe.cell),
-      )
-    }
-  }
+  claim result.is_ring(vertices)
 
   var ring = Chain<V>.path(vertices)
   if not vertices.is_empty() { ring.add_edge([vertices[vertices.size - 1], vertices[0]]) }
@@ -561,6 +554,18 @@ spec fn Chain.is_one_cell_more(self, before: Chain<V>, vertices: [V], weight: Fr
   every probe: Probe<V> {
     if before.is_whole_at(probe.scale) and is_whole_at(weight, probe.scale) {
       @answers(probe, before.answer(probe) + probe.share(vertices, weight))
+    }
+  }
+}
+
+// Whether the chain is just the edges from each vertex to the next, and back to the first.
+internal spec fn Chain.is_ring(self, vertices: [V]) -> Bool {
+  every probe: Probe<V> {
+    if probe.scale > 0 {
+      @answers(
+        probe,
+        probe.scale * crossings(vertices + vertices[..min(1, vertices.size)], probe.cell),
+      )
     }
   }
 }

@@ -53,6 +53,7 @@ pub fn CellSet.hole_count(self, dimension: Int) -> Int {
 // The answer keeps the set, which is copied if the caller goes on using it.
 pub fn CellSet.holes(take self, dimension: Int, known: [List<V>] = []) -> Holes<V> {
   claim identical(result.set.given.cells, (old self).given.cells)
+  claim every hole in result.list { is_as_marked(hole, known) }
 
   basis = Set.of(@cells_on_set(dimension).into_list().sorted())
   list = if dimension == 1 { @tightest_holes(basis, known) } else { @any_holes(basis, dimension) }
@@ -90,6 +91,7 @@ pub fn Holes.split(self, border: Chain<V>) -> Splitting<V> {
 fn CellSet.tightest_holes(self, edges: Set<List<Int>>, known: [List<V>]) -> List<Hole<V>> {
   proved require every cell in edges { is_below(cell, @numbering.count()) }
   claim share_numbering(result, @numbering)
+  claim every hole in result { is_as_marked(hole, known) }
 
   graph = Graph(@numbering.count(), edges)
   (_, readings) = @readings_off(graph.forest(), edges, 1)
@@ -104,6 +106,7 @@ fn CellSet.tightest_holes(self, edges: Set<List<Int>>, known: [List<V>]) -> List
 fn CellSet.any_holes(self, basis: Set<List<Int>>, dimension: Int) -> List<Hole<V>> {
   proved require every cell in basis { is_below(cell, @numbering.count()) }
   claim share_numbering(result, @numbering)
+  claim every hole in result { hole.known is none }
 
   solver = boundary_solver(basis.keys())
   (own_cells, readings) =
@@ -179,4 +182,13 @@ fn boundary_solver(basis: [List<Int>]) -> Solver {
   var faces = Set<List<Int>>(), columns = List<Column>()
   for cell in basis { columns.push(boundary_column(cell, edit faces)) }
   Solver(faces.size, columns)
+}
+
+// A hole that's marked as known has the ring at that position, and its border runs along that ring.
+spec fn is_as_marked<V: Key + Copy + Owned>(hole: Hole<V>, known: [List<V>]) -> Bool {
+  position = hole.known else return true
+  0 <= position < known.size
+    and hole.ring is some(ring)
+    and identical(ring, known[position])
+    and hole.border.is_ring(ring)
 }

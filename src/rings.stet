@@ -57,6 +57,8 @@ pub fn Graph.forest(self) -> Set<Int> {
 // They come shortest first, and known rings come first among those of one length, in their order.
 // No weighted sum of the sets may total zero along every ring.
 pub fn Graph.shortest_rings(self, take readings: List<Column>, known: [List<Int>?]) -> List<Ring> {
+  claim every ring in result { is_at(ring.vertices, ring.known, known) }
+
   var matrix = Matrix(@edges.size, readings), search = Search(self), found = List<Choice>()
   for own in 0..matrix.columns.size {
     vertices = search.shortest_ring(self, matrix.columns[own])
@@ -65,6 +67,8 @@ pub fn Graph.shortest_rings(self, take readings: List<Column>, known: [List<Int>
   }
 
   for position, ring in known {
+    invariant every choice in found { is_at(choice.vertices, choice.known, known) }
+
     vertices = ring else continue
     signs = @signs_along(vertices) else continue
     own = place_for(signs, found, matrix) else continue
@@ -78,6 +82,12 @@ pub fn Graph.shortest_rings(self, take readings: List<Column>, known: [List<Int>
 
   rings.sort_by(ring => (ring.vertices.size, ring.known else known.size))
   rings
+}
+
+// If a ring has a position among the known rings, it's the one that's there.
+spec fn is_at(vertices: [Int], position: Int?, known: [List<Int>?]) -> Bool {
+  at = position else return true
+  0 <= at < known.size and known[at] is some(ring) and ring == vertices
 }
 
 // Finds a new ring that a known one can replace. That has to be in the known ring's sum, or a hole
