@@ -152,7 +152,6 @@ proof fn comes_later<V: Key>(cell: [V], other: [V], at: Int) {
   claim cell[at..].has(other[at])
 
   permutation_count_of(cell, other, other[at])
-  prove cell == cell[..at] + cell[at..], other == other[..at] + other[at..]
 }
 
 pub proof fn sign_is_symmetric<V: Key>(cell: [V], other: [V]) {
