@@ -45,6 +45,28 @@ fn main() {
 
 A ring may run either way, and this one runs against the border, so its weight is -1. demo/main.stet also repairs a mesh, checks a flow and names the sensors around each gap.
 
+Rings often tie, so the same cells in another order may get other rings. To tell old gaps from new ones, give back the rings that you already know:
+
+```stet
+import local/chains { CellSet }
+
+fn main() {
+  before = CellSet<Text>.of([["a", "b", "c"], ["c", "d"], ["d", "a"]])
+  rings = before.holes(1).list.filter_map(hole => hole.ring)
+
+  now = CellSet<Text>.of([["d", "e"], ["e", "c"], ["a", "d"], ["d", "c"], ["c", "b", "a"]])
+  for hole in now.holes(1, known: rings).list {
+    ring = hole.ring else continue
+    match hole.known {
+      some(position) => Console.print("gap {position}: {ring.join(" ")}")  // gap 0: c a d
+      none => Console.print("new: {ring.join(" ")}")  // new: e d c
+    }
+  }
+}
+```
+
+The rings still have the fewest possible edges, so a gap that has shrunk to a shorter ring is listed as new. Split its old ring to see which holes it now goes around.
+
 ## The calls
 A vertex can be of any type that can be a Map's key, such as an integer, a text, a record or a variant. A float can't be, so number your points, or convert their coordinates with `Fraction.from_float`. A cell is a list of one or more vertices: two make an edge, three a triangle, and four a tetrahedron (not a square). Swapping two of them flips the cell's sign. An empty cell panics, except in `weight`, `reading` and `has`, which just don't find it. `Fraction(n, 0)` panics too.
 
@@ -68,7 +90,7 @@ A vertex can be of any type that can be a Map's key, such as an integer, a text,
 | `of(cells)`, `has(vertices)` | The available cells. `of` does the elimination, so keep the set to fill several borders. |
 | `fill(border)` | Returns `:patch(chain)`, or refuses with `:hole(measurement)` or `:not_closed(measurement)`. Triangles fill loops, tetrahedra fill surfaces, and edges fill supplies and demands with a flow. |
 | `hole_count(dimension)` | Counts the holes without listing them: 0 for separate parts, 1 for loops, 2 for cavities, and so on. |
-| `holes(dimension)` | Lists them, as a `Holes`. That keeps the set, which is copied if you go on using it. |
+| `holes(dimension, known)` | Lists them, as a `Holes`. That keeps the set, which is copied if you go on using it. `known` has rings to keep, each as its vertices in order, and can be left out. |
 
 A refusal's measurement totals zero around every available cell, but not along the border. It would total zero along any patch's boundary, so no patch can exist.
 
@@ -76,8 +98,14 @@ A border *lies on* the set if each of its cells is listed, or is within a listed
 
 | `Holes<V>` | |
 |-|-|
-| `list` | Each `Hole` has a `border`, and a `measurement` that totals zero around every available cell, 1 along that border and 0 along the others. In dimension 0, a border is one vertex. In dimension 1, it's a ring, and `ring` has its vertices in order. The rings have the fewest possible edges in all, and come shortest first. Higher borders needn't be the smallest. |
+| `list` | Each `Hole` has a `border`, and a `measurement` that totals zero around every available cell, 1 along that border and 0 along the others. In dimension 0, a border is one vertex. In dimension 1, it's a ring, and `ring` has its vertices in order. The rings have the fewest possible edges in all, and come shortest first. Among those of one length, yours come first, in your order. A hole's `known` is its ring's position among all that you gave, counting from 0, or none if it's new. Higher borders needn't be the smallest. |
 | `split(border)` | Returns `:split(weights, patch)`, where the border is the patch's boundary plus each hole's border times its weight. The weights are all zero exactly when `fill` finds a patch. It refuses loose ends with `:not_closed`, and otherwise a cell that's off the set or of another dimension with `:off_set(cell)`. |
+
+A ring of yours takes the place of one of the same length. It keeps your first vertex and your direction, which a split's weight follows. It's passed over, without a panic, if:
+- it has fewer than three vertices, repeats a vertex or has an edge that's off the set, or the dimension isn't 1;
+- the set can fill it;
+- keeping it would add edges to the list; or
+- it would count a hole twice, as a second ring around the same gap would. Among rings of one length, those that you gave first win.
 
 A `Fraction` is made by `Fraction(3)`, `Fraction(3, 4)`, `from_float` or `from_big`. It has `add`, `sub`, `mul`, `div`, `neg`, `compare`, `sign`, `is_zero`, `is_whole`, `numerator`, `denominator` and `to_float`.
 
@@ -93,9 +121,11 @@ Holes cost nothing until you ask for them. These times are in seconds, for the l
 | 3,000 sensors with 50,000 triangles | `dropped 3000 1` | 132 | 0.2 | 0.01 | 0.4 | 0.01 |
 | 60,000 sensors with a million triangles | `dropped 60000 1` | 2,951 | 7 | 0.7 | 23 | 0.4 |
 
+Giving these sets their own rings back added no time that could be measured. With a thousand or more loop holes among pipes, it took up to about twice as long.
+
 Three kinds of shape are slow:
 - **Long rings on a wide surface.** The search covers all that's within half a ring's length, from many places. A torus of 20,000 triangles took 0.4 seconds to list, one of 80,000 took 7, and one of 180,000 took 39.
-- **Thousands of loop holes,** as when edges or tetrahedra are listed without triangles. Each measurement has to reach from its hole to the outside, so together they can be far larger than the set. A grid of 180,000 pipes has 89,401 holes, which took 13 seconds and 1.3 GB. A ladder of 9,000 pipes took 6 seconds, 4,000 random pipes took 15, and two hubs that share 20,000 neighbors took 15. Counting and splitting stay quick.
+- **Thousands of loop holes,** as when edges or tetrahedra are listed without triangles. Each measurement has to reach from its hole to the outside, so together they can be far larger than the set. A grid of 180,000 pipes has 89,401 holes, which took 13 seconds and 1.3 GB. A ladder of 9,000 pipes took 6 seconds, 4,000 random pipes took 15, and two hubs that share 20,000 neighbors took 15. A cube of 20,000 tetrahedra took a minute, and such times vary several times over with the order of the cells. Counting and splitting stay quick.
 - **Random or very wide cells.** 5,000 random triangles took 6 seconds to list their loops, and 12 for their cavities. Counting goes through every cell of that dimension on the set, so it takes longer than `of` where those far outnumber the listed ones. One cell of 100 vertices holds 160,000 triangles.
 
 An exact total grows with each new denominator, and each term takes time in proportion to its length. With random denominators up to a million, 10,000 readings took 0.2 seconds to total, and 40,000 took 1.6.
@@ -108,6 +138,7 @@ An exact total grows with each new denominator, and each term takes time in prop
 - The boundary of a boundary is exactly zero, and merging before or after taking a boundary gives the same chain.
 - `total` and `total_around` are the exact sums of weight times reading.
 - A `CellSet` has exactly the cells that it was given, apart from those that repeat a vertex.
+- A hole that's marked as yours has exactly the ring that you gave at that position, and its border runs along that ring in your direction. If you give no rings, every hole is new.
 - `split` returns `:not_closed` exactly when the border isn't closed.
 - Adding, subtracting, multiplying, dividing and `compare` are exact on fractions of any size, and `is_whole` says whether the denominator is 1.
 
@@ -122,7 +153,8 @@ The proofs about merging are for an `image` that looks each vertex up in a Map, 
 **Only tested,** mostly against a slow model:
 - That `fill` always reaches an answer that passes its checks. Nothing is proved of the elimination, or that any call ends without a panic.
 - That no hole is missed: `holes` always reaches a list that passes its checks, `hole_count` is right, and every closed border on the set gets a split. A missed hole would make `split` panic.
-- That the rings have the fewest edges, against a model that tries every ring. Also that they come shortest first and match `ring`, that borders lie on the set and are one vertex in dimension 0, and that the same cells give the same holes.
+- That the rings have the fewest edges, against a model that tries every ring. Also that they come shortest first, that a new hole's border matches its `ring`, that borders lie on the set and are one vertex in dimension 0, and that the same cells give the same holes.
+- Which of your rings are kept and in what order, and that a set which is given its own rings back lists the same rings in the same order, however its cells are ordered or turned.
 - That `:off_set` is only given for a cell that's off the set, and that a split's weights are all zero exactly when `fill` finds a patch.
 - Merges that change the type of vertex, fail or have effects, and that `image` is called once for each vertex.
 - Printing, that `terms` turns each cell so that its weight is positive, and a measurement's `zero`, `terms` and `==`, which just call a chain's.
