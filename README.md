@@ -121,11 +121,11 @@ Holes cost nothing until you ask for them. These times are in seconds, for the l
 | 3,000 sensors with 50,000 triangles | `dropped 3000 1` | 132 | 0.2 | 0.01 | 0.4 | 0.01 |
 | 60,000 sensors with a million triangles | `dropped 60000 1` | 2,951 | 7 | 0.7 | 23 | 0.4 |
 
-Giving these sets their own rings back added no time that could be measured. With a thousand or more loop holes among pipes, it took up to about twice as long.
+Giving these sets their own rings back added no time that could be measured. On sets with a thousand or more loop holes and no triangles, it took up to three times as long.
 
 Three kinds of shape are slow:
 - **Long rings on a wide surface.** The search covers all that's within half a ring's length, from many places. A torus of 20,000 triangles took 0.4 seconds to list, one of 80,000 took 7, and one of 180,000 took 39.
-- **Thousands of loop holes,** as when edges or tetrahedra are listed without triangles. Each measurement has to reach from its hole to the outside, so together they can be far larger than the set. A grid of 180,000 pipes has 89,401 holes, which took 13 seconds and 1.3 GB. A ladder of 9,000 pipes took 6 seconds, 4,000 random pipes took 15, and two hubs that share 20,000 neighbors took 15. A cube of 20,000 tetrahedra took a minute, and such times vary several times over with the order of the cells. Counting and splitting stay quick.
+- **Thousands of loop holes,** as when edges or tetrahedra are listed without triangles. Each measurement has to reach from its hole to the outside, so together they can be far larger than the set. A grid of 180,000 pipes has 89,401 holes, which took 13 seconds and 1.3 GB. A ladder of 9,000 pipes took 6 seconds, 4,000 random pipes took 15, and two hubs that share 20,000 neighbors took 15. A cube of 20,000 tetrahedra took from one to three minutes, depending on the order of its cells. Counting and splitting stay quick.
 - **Random or very wide cells.** 5,000 random triangles took 6 seconds to list their loops, and 12 for their cavities. Counting goes through every cell of that dimension on the set, so it takes longer than `of` where those far outnumber the listed ones. One cell of 100 vertices holds 160,000 triangles.
 
 An exact total grows with each new denominator, and each term takes time in proportion to its length. With random denominators up to a million, 10,000 readings took 0.2 seconds to total, and 40,000 took 1.6.
