@@ -139,23 +139,26 @@ An exact total grows with each new denominator, and each term takes time in prop
 - `total` and `total_around` are the exact sums of weight times reading.
 - A `CellSet` has exactly the cells that it was given, apart from those that repeat a vertex.
 - A hole that's marked as yours has exactly the ring that you gave at that position, and its border runs along that ring in your direction. If you give no rings, every hole is new.
-- `split` returns `:not_closed` exactly when the border isn't closed.
+- `split` returns `:not_closed` exactly when the border isn't closed. `fill` never calls such a border a `:hole`.
 - Adding, subtracting, multiplying, dividing and `compare` are exact on fractions of any size, and `is_whole` says whether the denominator is 1.
 
-The proofs about merging are for an `image` that looks each vertex up in a Map, which can be any Map from Int to Int or from Text to Text.
+Merging is proved where `map_vertices` looks each vertex up in a Map, from Int to Int or from Text to Text.
 
-**Checked on every call** of `fill`, `holes` and `split`, which panic rather than return a wrong answer. It's proved that no answer which breaks one of these rules gets past the checks:
+**Checked on every call** of `fill`, `holes` and `split`, which panic if their answer breaks one of these four rules. It's proved that no such answer gets past the checks:
 - A patch has exactly the requested border as its boundary, and uses only cells that were given to `CellSet.of`.
 - A refusal's measurement totals zero around each of those cells, and something else along the border. So a border that they can fill is never refused.
 - Each hole's border is closed. Its measurement totals zero around every cell that was given, 1 along that border, and 0 along the other holes' borders.
 - A split has a weight for each hole, and a patch of cells that were given. The border is exactly the patch's boundary plus each hole's border times its weight. It's proved from these rules that no other weights would fit, so no hole is counted twice.
 
+The checks don't show that a list has every hole, or that its rings are the shortest. If either were wrong, `holes` would return the list without a panic.
+
 **Only tested,** mostly against a slow model:
-- That `fill` always reaches an answer that passes its checks. Nothing is proved of the elimination, or that any call ends without a panic.
-- That no hole is missed: `holes` always reaches a list that passes its checks, `hole_count` is right, and every closed border on the set gets a split. A missed hole would make `split` panic.
+- That `fill`, `holes` and `split` always find an answer that passes their checks. No call is proved to end without a panic.
+- That no hole is missed: `holes` lists them all, `hole_count` is right, and every closed border of that dimension on the set gets a split. A missed hole would make `split` panic, but only on a border that goes around it.
 - That the rings have the fewest edges, against a model that tries every ring. Also that they come shortest first, that a new hole's border matches its `ring`, that borders lie on the set and are one vertex in dimension 0, and that the same cells give the same holes.
 - Which of your rings are kept and in what order, and that a set which is given its own rings back lists the same rings in the same order, however its cells are ordered or turned.
 - That `:off_set` is only given for a cell that's off the set, and that a split's weights are all zero exactly when `fill` finds a patch.
+- Vertices of types other than Int and Text.
 - Merges that change the type of vertex, fail or have effects, and that `image` is called once for each vertex.
 - Printing, that `terms` turns each cell so that its weight is positive, and a measurement's `zero`, `terms` and `==`, which just call a chain's.
 - That fractions are in lowest terms, and their conversions from and to floats. A fraction's `==` and `is_whole` rely on lowest terms, but a chain's `==` and the checks in `fill` don't.
