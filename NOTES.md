@@ -1,8 +1,7 @@
 # Notes
 
 ## Open questions about the spec
-- Should a known ring be kept when a shorter one would do? The ticket keeps each ring that's still a hole, but it doesn't lift rule 10, so that rule wins. A gap that shrinks to a ring of fewer edges therefore comes back as new. Keeping the old ring would mean giving up rule 10 whenever rings are given.
-- Which known rings should be kept when they count a hole twice, as two rings around one gap do? The ticket would keep both, which rules 8 and 9 forbid. For now the shorter wins, and then the one that was given first.
+None.
 
 ## Rules that must always hold
 1. The boundary of a boundary is exactly zero.
@@ -12,9 +11,9 @@
 5. A refusal's measurement totals zero around every available cell, and something other than zero around the loop.
 6. Every loop gets either a patch or a refusal.
 7. Merging vertices and then taking the boundary gives the same as taking the boundary and then merging.
-8. No hole is missed or counted twice: every closed border of that dimension on the set splits exactly, and only one choice of weights fits.
+8. However the cells are ordered or turned, no hole is missed or counted twice: every closed border of that dimension on the set splits exactly, and only one choice of weights fits.
 9. Each hole's measurement totals zero around every available cell, 1 along its own border, and 0 along the others'.
-10. No other choice of rings for the holes of dimension 1 has fewer edges in all.
+10. No other choice of rings for the holes of dimension 1 has fewer edges in all, even if that means passing over a known ring.
 11. A hole that's marked as known has exactly the ring that was given at that position.
 12. A set that's given its own rings back lists the same rings in the same order, however its cells are ordered or turned.
 
@@ -28,5 +27,6 @@
 - If several patches fit, `fill` and `split` return any one. It needn't be the smallest, or have whole weights where another does.
 - A dimension with no cells, or below zero, has no holes. Only the zero chain splits there.
 - The same lists of cells and known rings always give the same holes. With the cells in another order, new rings may break ties and turn differently.
+- Of known rings that would count a hole twice, the shorter is kept, and then the one that was given first.
 - A known ring takes the place of just one ring, of its own length. The new rings are among those that would be listed if none were given, and keep their order.
 - Terms are listed and printed in no promised order, with each cell turned so that its weight is positive. Only a lone vertex can show a negative weight.

@@ -74,6 +74,7 @@ test "a known ring that halves can fill is passed over" {
 }
 
 test "of known rings that would count a hole twice, the first are kept" {
+  expect rings_in(holes_of("abx bcx cd da", "axcd abcd")) == lettered("axcd")
   expect marks_in(holes_of("abx bcx cd da", "axcd {each("axcd", "dcxa", "abcd")}")) == [0]
 
   // Any three of a tetrahedron's rings add up to the fourth.
