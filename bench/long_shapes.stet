@@ -1,0 +1,49 @@
+// Shapes whose cells come in the order that a program would build them, and other orders for them.
+import random
+
+// `by_name` sorts the cells as if their vertices were texts, and `from_middle` starts halfway along.
+pub table Order { built; sorted; built_reversed; sorted_reversed; by_name; from_middle; shuffled }
+
+pub fn Order.arrange(self, take cells: List<List<Int>>, seed: u64 = 1) -> List<List<Int>> {
+  match self {
+    :built => cells
+    :sorted => cells.sorted()
+    :built_reversed => cells.reversed()
+    :sorted_reversed => cells.sorted().reversed()
+    :by_name => cells.sorted_by(cell => cell.map(vertex => "{vertex}").sorted())
+    :from_middle => {
+      cells.sort()
+      cells[cells.size / 2..] + cells[..cells.size / 2]
+    }
+    :shuffled => {
+      var rng = random.new(seed)
+      rng.shuffle(edit cells)
+      for edit cell in cells { rng.shuffle(edit cell) }
+      cells
+    }
+  }
+}
+
+// The tetrahedra of a block of cubes. Each cube has one for each order of stepping along the axes.
+pub fn block(length: Int, width: Int, height: Int) -> List<List<Int>> {
+  (x, y, z) = ((width + 1) * (height + 1), height + 1, 1)
+  var cells = List<List<Int>>()
+  for at in 0..length * width * height {
+    corner = at / (width * height) * x + at / height % width * y + at % height * z
+    for (first, second) in [(x, y), (x, z), (y, x), (y, z), (z, x), (z, y)] {
+      cells.push([corner, corner + first, corner + first + second, corner + x + y + z])
+    }
+  }
+
+  cells
+}
+
+// The cells' faces, once each.
+pub fn faces(cells: [List<Int>]) -> List<List<Int>> {
+  var found = Set<List<Int>>()
+  for cell in cells {
+    for opposite in 0..cell.size { found.put(cell[..opposite] + cell[opposite + 1..]) }
+  }
+
+  found.into_list()
+}
