@@ -1,4 +1,5 @@
 // Shapes whose cells come in the order that a program would build them, and other orders for them.
+import chains { Chain, Fraction }
 import random
 
 // `by_name` sorts the cells as if their vertices were texts, and `from_middle` starts halfway along.
@@ -46,4 +47,25 @@ pub fn faces(cells: [List<Int>]) -> List<List<Int>> {
   }
 
   found.into_list()
+}
+
+// Lines of pipes that run side by side, with a pipe across at every junction.
+pub fn pipelines(length: Int, count: Int) -> List<List<Int>> {
+  var cells = List<List<Int>>()
+  for junction in 0..length * count {
+    if junction % count > 0 { cells.push([junction - 1, junction]) }
+    if junction >= count { cells.push([junction - count, junction]) }
+  }
+
+  cells
+}
+
+// The boundary of all the cells, when their weights are unrelated fractions.
+pub fn uneven_border(cells: [List<Int>]) -> Chain<Int> {
+  var flow = Chain<Int>.zero(), rng = random.new(2)
+  for cell in cells {
+    flow.add_cell(cell, Fraction(1 + rng.below(1_000_000), 1 + rng.below(1_000_000)))
+  }
+
+  flow.boundary()
 }

@@ -1,10 +1,29 @@
 // The order of the cells mustn't decide how long a call takes. Time and memory go with the size of
 // an answer, which is the same on every machine, so these tests measure that.
-import chains { CellSet }
-import /bench/long_shapes { Order, block, faces }
+import chains { CellSet, Chain }
+import /bench/long_shapes { Order, block, faces, pipelines, uneven_border }
 
 test "a bar's cavities have small borders in any order" {
   holes = CellSet.of(each(Order.all).arrange(faces(block(100, 2, 2)))).holes(2).list
   expect holes.size == 2_400
   expect holes.sum(hole => hole.border.size()) <= 10 * holes.size
+}
+
+fn denominator_bits(patch: Chain<Int>) -> Int {
+  patch.terms().sum(term => term.weight.denominator().magnitude.bit_length())
+}
+
+// Each of the border's weights comes from a few denominators of 20 bits.
+fn expect_short_fractions(cells: [List<Int>], dimension: Int) {
+  (set, border) = (CellSet.of(cells), uneven_border(cells))
+  :patch(patch) = set.fill(border) else panic("the border is a boundary")
+  expect patch.boundary() == border and denominator_bits(patch) <= 100 * cells.size
+
+  :split(weights, rest) = set.holes(dimension).split(border) else panic("it's on the set")
+  expect weights.all(weight => weight.is_zero())
+  expect rest.boundary() == border and denominator_bits(rest) <= 100 * cells.size
+}
+
+test "a flow along pipelines has short fractions in any order" {
+  expect_short_fractions(each(Order.all).arrange(pipelines(200, 3)), 0)
 }
