@@ -69,3 +69,22 @@ pub fn uneven_border(cells: [List<Int>]) -> Chain<Int> {
 
   flow.boundary()
 }
+
+// A few random cells of one dimension, repeated along a line. Each copy shares half of its vertices
+// with the next.
+pub fn drawn_pattern(seed: Int, length: Int, dimension: Int) -> List<List<Int>> {
+  var rng = random.new(seed)
+  (step, size) = (2 + rng.below(5), dimension + 1)
+  pattern = List.filled_by(step * size + rng.below(step * size), _ => {
+    var vertices = List.filled_by(2 * step, vertex => vertex)
+    rng.shuffle(edit vertices)
+    vertices[..size].sorted()
+  })
+
+  var cells = Set<List<Int>>()
+  for at in 0..length {
+    for cell in pattern { cells.put(cell.map(vertex => vertex + at * step)) }
+  }
+
+  cells.into_list()
+}

@@ -1,7 +1,7 @@
 // The order of the cells mustn't decide how long a call takes. Time and memory go with the size of
 // an answer, which is the same on every machine, so these tests measure that.
 import chains { CellSet, Chain }
-import /bench/long_shapes { Order, block, faces, pipelines, uneven_border }
+import /bench/long_shapes { Order, block, drawn_pattern, faces, pipelines, uneven_border }
 
 test "a bar's cavities have small borders in any order" {
   holes = CellSet.of(each(Order.all).arrange(faces(block(100, 2, 2)))).holes(2).list
@@ -26,4 +26,23 @@ fn expect_short_fractions(cells: [List<Int>], dimension: Int) {
 
 test "a flow along pipelines has short fractions in any order" {
   expect_short_fractions(each(Order.all).arrange(pipelines(200, 3)), 0)
+}
+
+// However a long, thin shape is made, its answers need only be in proportion to its length.
+
+test "any long shape's cavities have small borders in any order" {
+  cells = each(Order.all).arrange(drawn_pattern(each(0..30), 100, 2))
+  expect CellSet.of(cells).holes(2).list.sum(hole => hole.border.size()) <= 10 * cells.size
+}
+
+test "so do the cavities of a bar of any thickness" {
+  (width, height) = each((1, 1), (2, 1), (3, 1), (4, 1), (1, 3), (3, 3))
+  cells = each(Order.all).arrange(faces(block(600 / (width * height), width, height)))
+  expect CellSet.of(cells).holes(2).list.sum(hole => hole.border.size()) <= 5 * cells.size
+}
+
+test "any long shape's patches have short fractions in any order" {
+  dimension = each(1, 2)
+  cells = each(Order.all).arrange(drawn_pattern(each(0..12), 60, dimension))
+  expect_short_fractions(cells, dimension - 1)
 }
