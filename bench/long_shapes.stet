@@ -2,8 +2,17 @@
 import chains { Chain, Fraction }
 import random
 
-// `by_name` sorts the cells as if their vertices were texts, and `from_middle` starts halfway along.
-pub table Order { built; sorted; built_reversed; sorted_reversed; by_name; from_middle; shuffled }
+// `by_name` sorts the cells as if their vertices were texts, and `from_middle` starts halfway
+// along.
+pub table Order {
+  built
+  sorted
+  built_reversed
+  sorted_reversed
+  by_name
+  from_middle
+  shuffled
+}
 
 pub fn Order.arrange(self, take cells: List<List<Int>>, seed: u64 = 1) -> List<List<Int>> {
   match self {

@@ -1,5 +1,6 @@
 // Exact Gaussian elimination, which either writes a target as a weighted sum of some columns, or
 // shows why that can't be done.
+import ./elimination { Elimination }
 import ./fraction { Fraction }
 import ./matrix { Column, Matrix, Step }
 
@@ -11,8 +12,8 @@ pub type Answer = weights(List<Fraction>) | readings(List<Fraction>)
 
 pub fn Solver.new(row_count: Size, take columns: List<Column>) -> Solver {
   column_count = columns.size
-  var matrix = Matrix(row_count, columns), steps = List<Step>()
-  while matrix.eliminate_next() is some(step) { steps.push(step) }
+  var elimination = Elimination(Matrix(row_count, columns)), steps = List<Step>()
+  while elimination.next_step() is some(step) { steps.push(step) }
 
   Solver { row_count, column_count, steps }
 }
