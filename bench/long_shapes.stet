@@ -97,3 +97,18 @@ pub fn drawn_pattern(seed: Int, length: Int, dimension: Int) -> List<List<Int>> 
 
   cells.into_list()
 }
+
+// A sheet of squares that are cut in two. Every third square along its middle is left out.
+pub fn strip(length: Int, width: Int) -> List<List<Int>> {
+  var cells = List<List<Int>>()
+  for x in 0..length {
+    for y in 0..width {
+      if x % 3 == 1 and y == width / 2 { continue }
+      (corner, across) = (x * (width + 1) + y, (x + 1) * (width + 1) + y)
+      cells.push([corner, across, across + 1])
+      cells.push([corner, across + 1, corner + 1])
+    }
+  }
+
+  cells
+}

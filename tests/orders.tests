@@ -1,7 +1,7 @@
 // The order of the cells mustn't decide how long a call takes. Time and memory go with the size of
 // an answer, which is the same on every machine, so these tests measure that.
-import chains { CellSet, Chain }
-import /bench/long_shapes { Order, block, drawn_pattern, faces, pipelines, uneven_border }
+import chains { CellSet, Chain, Hole }
+import /bench/long_shapes { Order, block, drawn_pattern, faces, pipelines, strip, uneven_border }
 
 test "a bar's cavities have small borders in any order" {
   holes = CellSet.of(each(Order.all).arrange(faces(block(100, 2, 2)))).holes(2).list
@@ -45,4 +45,11 @@ test "any long shape's patches have short fractions in any order" {
   dimension = each(1, 2)
   cells = each(Order.all).arrange(drawn_pattern(each(0..12), 60, dimension))
   expect_short_fractions(cells, dimension - 1)
+}
+
+fn reading_count(holes: [Hole<Int>]) -> Int { holes.sum(hole => hole.measurement.terms().size) }
+
+test "a strip's gaps have short measurements in any order" {
+  holes = CellSet.of(each(Order.all).arrange(strip(300, 5))).holes(1).list
+  expect holes.size == 100 and reading_count(holes) <= 30 * holes.size
 }
