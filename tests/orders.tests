@@ -53,3 +53,9 @@ test "a strip's gaps have short measurements in any order" {
   holes = CellSet.of(each(Order.all).arrange(strip(300, 5))).holes(1).list
   expect holes.size == 100 and reading_count(holes) <= 30 * holes.size
 }
+
+test "so do the gaps of a strip of any width, and the squares between pipelines" {
+  width = each(2..9)
+  cells = each(Order.all).arrange(each(strip(1_200 / width, width), pipelines(600 / width, width)))
+  expect reading_count(CellSet.of(cells).holes(1).list) <= 5 * cells.size
+}
