@@ -94,7 +94,7 @@ fn CellSet.tightest_holes(self, edges: Set<List<Int>>, known: [List<V>]) -> List
   claim every hole in result { is_as_marked(hole, known) }
 
   graph = Graph(@numbering.count(), edges)
-  (_, readings) = @readings_off(graph.forest(), edges, 1)
+  (_, readings) = @readings_off(graph.forest.edges, edges, 1)
   numbered = known.map(ring => @numbering.find(ring))
   graph.shortest_rings(readings, numbered).map(found => {
     ring = @numbering.vertices_of(found.vertices)

@@ -7,13 +7,12 @@
 // shorter and isn't one of those found. Exchanging the two leaves a best list.
 //
 // The same exchange then puts in the rings that the caller already knows.
+import ./forest { Forest, Link }
 import ./fraction { Fraction }
 import ./matrix { Column, Matrix }
 
 // An edge is known by its position in `edges`, and runs from its lower vertex to its higher.
-pub type Graph { edges: read Set<List<Int>>, links: List<List<Link>> }
-
-data Link { to: Int, edge: Int }
+pub type Graph { edges: read Set<List<Int>>, links: List<List<Link>>, pub readonly forest: Forest }
 
 // The readings total 1 along this ring, and 0 along the others in its list.
 pub data Ring { vertices: List<Int>, known: Int?, readings: Column }
@@ -29,28 +28,8 @@ pub fn Graph.new(vertex_count: Size, edges: read Set<List<Int>>) -> Graph {
     links[ends[1]].push(Link { to: ends[0], edge })
   }
 
-  Graph { edges, links }
-}
-
-// The edges of a breadth-first tree in each connected part. Readings that are zero on such a tree
-// keep to a thin line from their hole, so there are few places to search from.
-pub fn Graph.forest(self) -> Set<Int> {
-  var forest = Set<Int>(), is_reached = List.filled(@links.size, false), queue = Deque<Int>()
-  for root in 0..@links.size {
-    if is_reached[root] { continue }
-    is_reached[root] = true
-    queue.push_back(root)
-    while queue.pop_front() is some(from) {
-      for link in @links[from] {
-        if is_reached[link.to] { continue }
-        is_reached[link.to] = true
-        forest.add(link.edge)
-        queue.push_back(link.to)
-      }
-    }
-  }
-
-  forest
+  forest = Forest(links)
+  Graph { edges, links, forest }
 }
 
 // Returns a ring for each set of readings, using as many of the known rings as a best list can.
