@@ -53,15 +53,23 @@ pub fn CellSet.hole_count(self, dimension: Int) -> Int {
 // The answer keeps the set, which is copied if the caller goes on using it.
 pub fn CellSet.holes(take self, dimension: Int, known: [List<V>] = []) -> Holes<V> {
   claim identical(result.set.given.cells, (old self).given.cells)
-  claim every hole in result.list { is_as_marked(hole, known) }
+  claim every hole in result.list { is_as_marked(hole.border, hole.ring, hole.known, known) }
 
   basis = Set.of(@cells_on_set(dimension).into_list().sorted())
-  list = if dimension == 1 { @tightest_holes(basis, known) } else { @any_holes(basis, dimension) }
-  if not @tells_apart(list) { panic("the holes' measurements don't fit") }
+  borders = if dimension == 1 {
+    @tightest_borders(basis, known)
+  } else {
+    @any_borders(basis, dimension)
+  }
 
   var columns = @boundaries_on(basis, dimension)
-  for hole in list { columns.push(@column_on(basis, hole.border.terms())) }
+  for border in borders { columns.push(@column_on(basis, border.chain.terms())) }
   solver = Solver(basis.size, columns)
+
+  // Measuring once the borders are settled lets each take its own shortest way to the outside.
+  readings = solver.readings_for_each(List.filled_by(borders.size, at => @cells.size + at))
+  list = @measured(borders, readings, basis)
+  if not @tells_apart(list) { panic("the holes' measurements don't fit") }
   Holes { list, set: self, basis, solver }
 }
 
@@ -88,46 +96,65 @@ pub fn Holes.split(self, border: Chain<V>) -> Splitting<V> {
   :split(weights, patch)
 }
 
-fn CellSet.tightest_holes(self, edges: Set<List<Int>>, known: [List<V>]) -> List<Hole<V>> {
-  proved require every cell in edges { is_below(cell, @numbering.count()) }
-  claim share_numbering(result, @numbering)
-  claim every hole in result { is_as_marked(hole, known) }
+// A hole that has no measurement yet.
+data Border<V: Key + Copy + Owned> { chain: Chain<V>, ring: List<V>? = none, known: Int? = none }
+
+fn CellSet.tightest_borders(self, edges: Set<List<Int>>, known: [List<V>]) -> List<Border<V>> {
+  claim every border in result { is_as_marked(border.chain, border.ring, border.known, known) }
 
   graph = Graph(@numbering.count(), edges)
-  (_, readings) = @readings_off(graph.forest.edges, edges, 1)
+  (picked, solver) = @pick_cells_off(graph.forest.edges, edges, 1)
+  readings = solver.readings_from_each(picked)
   numbered = known.map(ring => @numbering.find(ring))
   graph.shortest_rings(readings, numbered).map(found => {
     ring = @numbering.vertices_of(found.vertices)
-    measurement = Measurement.of(@sparse_chain(edges, found.readings))
-    Hole { border: Chain.ring(ring), measurement, ring, known: found.known }
+    Border { chain: Chain.ring(ring), ring, known: found.known }
   })
 }
 
-fn CellSet.any_holes(self, basis: Set<List<Int>>, dimension: Int) -> List<Hole<V>> {
+fn CellSet.any_borders(self, basis: Set<List<Int>>, dimension: Int) -> List<Border<V>> {
   proved require every cell in basis { is_below(cell, @numbering.count()) }
-  claim share_numbering(result, @numbering)
-  claim every hole in result { hole.known is none }
+  claim every border in result { border.known is none }
 
   solver = boundary_solver(basis.keys())
-  (own_cells, readings) =
-    @readings_off(Set.of(solver.steps.map(step => step.column)), basis, dimension)
-  borders = solver.zero_sum_with_each(own_cells)
-  List.filled_by(own_cells.size, at => Hole {
-    border: @sparse_chain(basis, borders[at]),
-    measurement: Measurement.of(@sparse_chain(basis, readings[at])),
-  })
+  (picked, _) = @pick_cells_off(Set.of(solver.steps.map(step => step.column)), basis, dimension)
+  solver.zero_sum_with_each(picked).map(weights => Border { chain: @sparse_chain(basis, weights) })
+}
+
+fn CellSet.measured(
+  self,
+  take borders: List<Border<V>>,
+  take readings: List<Column>,
+  basis: Set<List<Int>>,
+) -> List<Hole<V>> {
+  proved require every cell in basis { is_below(cell, @numbering.count()) }
+  claim share_numbering(result, @numbering)
+
+  var holes = List<Hole<V>>()
+  for at, border in take borders {
+    // Each hole's readings are dropped as they're used, since there can be millions.
+    measurement = Measurement.of(@sparse_chain(basis, replace(edit readings[at], Column())))
+    holes.push(Hole {
+      border: take border.chain,
+      measurement,
+      ring: take border.ring,
+      known: border.known,
+    })
+  }
+
+  holes
 }
 
 // `forest` is as many cells of the basis as can be had without making a closed border, so each
-// other cell closes exactly one. This picks such a cell for each hole, and returns those cells and
-// a set of readings for each. They total zero around every available cell, and are 1 on their own
-// cell and 0 on the forest and the other picked cells.
-fn CellSet.readings_off(
+// other cell closes exactly one. This picks such a cell for each hole. The solver's readings from
+// one of them total zero around every available cell, and are 0 on the forest and the other picked
+// cells.
+fn CellSet.pick_cells_off(
   self,
   forest: Set<Int>,
   basis: Set<List<Int>>,
   dimension: Int,
-) -> (List<Int>, List<Column>) {
+) -> (List<Int>, Solver) {
   var columns = @boundaries_on(basis, dimension)
   for edit column in columns { column.retain((row, _) => not forest.has(row)) }
 
@@ -136,7 +163,7 @@ fn CellSet.readings_off(
   picked = List
     .filled_by(basis.size, row => row)
     .filter(row => not forest.has(row) and not pivots.has(row))
-  (picked, solver.readings_from_each(picked))
+  (picked, solver)
 }
 
 // A column for each available cell, which is empty unless its faces are of the basis's dimension.
@@ -185,10 +212,15 @@ fn boundary_solver(basis: [List<Int>]) -> Solver {
 }
 
 // A hole that's marked as known has the ring at that position, and its border runs along that ring.
-spec fn is_as_marked<V: Key + Copy + Owned>(hole: Hole<V>, known: [List<V>]) -> Bool {
-  position = hole.known else return true
+spec fn is_as_marked<V: Key + Copy + Owned>(
+  border: Chain<V>,
+  ring: List<V>?,
+  mark: Int?,
+  known: [List<V>],
+) -> Bool {
+  position = mark else return true
   0 <= position < known.size
-    and hole.ring is some(ring)
-    and identical(ring, known[position])
-    and hole.border.is_ring(ring)
+    and ring is some(vertices)
+    and identical(vertices, known[position])
+    and border.is_ring(vertices)
 }

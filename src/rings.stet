@@ -14,11 +14,8 @@ import ./matrix { Column, Matrix }
 // An edge is known by its position in `edges`, and runs from its lower vertex to its higher.
 pub type Graph { edges: read Set<List<Int>>, links: List<List<Link>>, pub readonly forest: Forest }
 
-// The readings total 1 along this ring, and 0 along the others in its list.
-pub data Ring { vertices: List<Int>, known: Int?, readings: Column }
-
-// The ring that stands for a hole so far, and its position among the known rings if it's one.
-data Choice { vertices: List<Int>, known: Int? }
+// The ring that stands for a hole, and its position among the known rings if it's one.
+pub data Ring { vertices: List<Int>, known: Int? }
 
 pub fn Graph.new(vertex_count: Size, edges: read Set<List<Int>>) -> Graph {
   var links = List.filled(vertex_count, List<Link>())
@@ -38,29 +35,25 @@ pub fn Graph.new(vertex_count: Size, edges: read Set<List<Int>>) -> Graph {
 pub fn Graph.shortest_rings(self, take readings: List<Column>, known: [List<Int>?]) -> List<Ring> {
   claim every ring in result { is_at(ring.vertices, ring.known, known) }
 
-  var matrix = Matrix(@edges.size, readings), search = Search(self), found = List<Choice>()
+  var matrix = Matrix(@edges.size, readings), search = Search(self), found = List<Ring>()
   for own in 0..matrix.columns.size {
     vertices = search.shortest_ring(self, matrix.columns[own])
     matrix.single_out(own, @signs_along(vertices) else panic("the search finds only rings"))
-    found.push(Choice { vertices, known: none })
+    found.push(Ring { vertices, known: none })
   }
 
   for position, ring in known {
-    invariant every choice in found { is_at(choice.vertices, choice.known, known) }
+    invariant every kept in found { is_at(kept.vertices, kept.known, known) }
 
     vertices = ring else continue
     signs = @signs_along(vertices) else continue
     own = place_for(signs, found, matrix) else continue
     matrix.single_out(own, signs)
-    found[own] = Choice { vertices, known: position }
+    found[own] = Ring { vertices, known: position }
   }
 
-  var rings = List.filled_by(found.size, at => {
-    Ring { vertices: found[at].vertices, known: found[at].known, readings: matrix.columns[at] }
-  })
-
-  rings.sort_by(ring => (ring.vertices.size, ring.known else known.size))
-  rings
+  found.sort_by(ring => (ring.vertices.size, ring.known else known.size))
+  found
 }
 
 // If a ring has a position among the known rings, it's the one that's there.
@@ -72,7 +65,7 @@ spec fn is_at(vertices: [Int], position: Int?, known: [List<Int>?]) -> Bool {
 // Finds a new ring that a known one can replace. That has to be in the known ring's sum, or a hole
 // would be counted twice, and as long as it, or the list would grow. If several are, the one with
 // the fewest readings adds least to the others'.
-fn place_for(signs: Column, found: [Choice], matrix: Matrix) -> Int? {
+fn place_for(signs: Column, found: [Ring], matrix: Matrix) -> Int? {
   matrix.totals_along(signs)
     .keys()
     .filter(at => found[at].known is none and found[at].vertices.size == signs.size)

@@ -58,12 +58,40 @@ fn Solver.readings_from(self, row: Int) -> List<Fraction> {
 // What `readings_from` gives for each of several rows that have no pivot. They're found in one
 // pass, which spends nothing on the readings that are zero.
 pub fn Solver.readings_from_each(self, rows: [Int]) -> List<Column> {
-  var by_row = ones_at(rows, @row_count)
-  for step in reverse @steps {
-    by_row[step.row] = combined(step.others, by_row, over_pivot(Fraction(-1), step))
+  transposed(@complete_readings(ones_at(rows, @row_count)), rows.size)
+}
+
+// For each of several columns, readings that total 1 on it and 0 on every other column. None of
+// those columns may be a weighted sum of the others in the matrix.
+pub fn Solver.readings_for_each(self, columns: [Int]) -> List<Column> {
+  transposed(@complete_readings(@pivot_readings_for(columns)), columns.size)
+}
+
+// The readings that would give those totals if each step's column had only its pivot.
+fn Solver.pivot_readings_for(self, columns: [Int]) -> List<Column> {
+  var totals = ones_at(columns, @column_count), by_row = List.filled(@row_count, Column())
+  for step in @steps {
+    own = replace(edit totals[step.column], Column())
+    if own.is_empty() { continue }
+    for (column, multiple) in step.multiples { subtract(edit totals[column], own, multiple) }
+    subtract(edit by_row[step.row], own, over_pivot(Fraction(-1), step))
   }
 
-  transposed(by_row, rows.size)
+  by_row
+}
+
+// Changes the readings on each pivot's row to make up for those on its column's other rows.
+fn Solver.complete_readings(self, take by_row: List<Column>) -> List<Column> {
+  for step in reverse @steps {
+    for (row, entry) in step.others {
+      if by_row[row].is_empty() { continue }
+      by_row.edit_two(step.row, row, (own, other) => {
+        subtract(edit own, other, over_pivot(entry, step))
+      })
+    }
+  }
+
+  by_row
 }
 
 // For each of several columns that have no pivot, weights that make the columns add up to zero.
@@ -71,7 +99,9 @@ pub fn Solver.readings_from_each(self, rows: [Int]) -> List<Column> {
 pub fn Solver.zero_sum_with_each(self, columns: [Int]) -> List<Column> {
   var by_column = ones_at(columns, @column_count)
   for step in reverse @steps {
-    by_column[step.column] = combined(step.multiples, by_column, Fraction(-1))
+    for (column, multiple) in step.multiples {
+      by_column.edit_two(step.column, column, (own, other) => subtract(edit own, other, multiple))
+    }
   }
 
   transposed(by_column, columns.size)
@@ -84,20 +114,12 @@ fn ones_at(own_lines: [Int], line_count: Size) -> List<Column> {
   lines
 }
 
-// A weighted sum of some of the lines, times `factor`.
-fn combined(weights: [(Int, Fraction)], lines: [Column], factor: Fraction) -> Column {
-  var sum = Column()
-  for (line, weight) in weights {
-    if lines[line].is_empty() { continue }
-    times = weight.mul(factor)
-    for answer, entry in lines[line] {
-      edit held = sum.get_or_insert(answer, Fraction(0))
-      held = held.add(entry.mul(times))
-    }
+fn subtract(edit line: Column, other: Column, times: Fraction) {
+  for answer, entry in other {
+    edit held = line.get_or_insert(answer, Fraction(0))
+    held = held.sub(entry.mul(times))
+    if held.is_zero() { line.swap_remove(answer) }
   }
-
-  sum.retain((_, entry) => not entry.is_zero())
-  sum
 }
 
 fn transposed(take lines: List<Column>, answer_count: Size) -> List<Column> {

@@ -44,6 +44,18 @@ test "every small system gets a right answer" (columns: List<[Entry; 5]>, target
   _ = is_solved(columns.map(column => column.map(n => Int(n))), target.map(n => Int(n)))
 }
 
+test "readings single out each column that no others add up to" (drawn: List<[Entry; 5]>) {
+  columns = drawn.map(column => column.map(n => Int(n)))
+  needed = List
+    .filled_by(columns.size, at => at)
+    .filter(at => not is_solved(columns[..at] + columns[at + 1..], columns[at]))
+  answers = Solver(5, columns.map(column => sparse(column))).readings_for_each(needed)
+  for answer, own in needed {
+    readings = List.filled_by(5, row => answers[answer].get(row) else Fraction(0))
+    for at, column in columns { expect total(column, readings) == Fraction(Int(at == own)) }
+  }
+}
+
 test "weights can outgrow an Int" {
   var rng = random.new(1)
   columns = List.filled_by(12, _ => List.filled_by(12, _ => rng.below(1 << 40)))
