@@ -59,3 +59,9 @@ test "so do the gaps of a strip of any width, and the squares between pipelines"
   cells = each(Order.all).arrange(each(strip(1_200 / width, width), pipelines(600 / width, width)))
   expect reading_count(CellSet.of(cells).holes(1).list) <= 5 * cells.size
 }
+
+test "a cube's loop holes have small measurements in any order" {
+  cells = each(Order.all).arrange(each(block(7, 7, 7), faces(faces(block(7, 7, 7)))))
+  holes = CellSet.of(cells).holes(1).list
+  expect holes.size == 2_352 and reading_count(holes) <= 10 * holes.size
+}
