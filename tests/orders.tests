@@ -1,6 +1,7 @@
 // The order of the cells mustn't decide how long a call takes. Time and memory go with the size of
 // an answer, which is the same on every machine, so these tests measure that.
 import chains { CellSet, Chain, Hole }
+import random
 import /bench/long_shapes { Order, block, drawn_pattern, faces, pipelines, strip, uneven_border }
 
 test "a bar's cavities have small borders in any order" {
@@ -64,4 +65,18 @@ test "a cube's loop holes have small measurements in any order" {
   cells = each(Order.all).arrange(each(block(7, 7, 7), faces(faces(block(7, 7, 7)))))
   holes = CellSet.of(cells).holes(1).list
   expect holes.size == 2_352 and reading_count(holes) <= 10 * holes.size
+}
+
+// A measurement may have to cross a block, but needn't go along it or spread over a whole slice.
+test "so do those of any block, whichever of its edges are there" {
+  seed = each(0..40)
+  var rng = random.new(seed)
+  (width, height) = (1 + rng.below(6), 1 + rng.below(6))
+  steps = [1, height + 1, (width + 1) * (height + 1)]
+  has_diagonals = rng.below(2) == 0
+  edges = faces(faces(block(300 / (width * height), width, height)))
+    .filter(edge => has_diagonals or steps.has(edge[1] - edge[0]))
+  order = rng.choice(Order.all) else panic("there are several")
+  holes = CellSet.of(order.arrange(edges, u64(seed))).holes(1).list
+  expect reading_count(holes) <= 2 * (1 + width + height) * holes.size
 }
