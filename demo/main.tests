@@ -13,6 +13,6 @@ test "the demo mends a crack, finds a leak and names the sensors around each gap
     "The field is covered by [north, east, south] + [north, south, west]",
     "There's a gap: [east, south] totals 1 on the fence",
     "The sensors around a gap are mast, north, west",
-    "The sensors around a gap are mast, east, south",
+    "The sensors around a gap are south, east, mast",
   ]
 }

@@ -8,16 +8,30 @@
 
 pub data Link { to: Int, edge: Int }
 
-pub type Forest { pub readonly edges: Set<Int>, is_reached: List<Bool> }
+pub type Forest { pub readonly edges: Set<Int>, places: List<Place?>, count: Size = 0 }
+
+// A bush is known by its root, and `turn` counts the vertices that were reached before this one.
+pub data Place { bush: Int, turn: Int }
 
 // Takes each vertex's links to its neighbors.
 pub fn Forest.new(links: [List<Link>]) -> Forest {
-  var forest = Forest { edges: Set(), is_reached: List.filled(links.size, false) }
+  var forest = Forest { edges: Set(), places: List<Place?>.filled(links.size, none) }
   for root in 0..links.size {
     if not forest.has(root) { forest.grow_tree(root, links) }
   }
 
   forest
+}
+
+pub fn Forest.place_of(self, vertex: Int) -> Place {
+  @places[vertex] else panic("the forest has every vertex")
+}
+
+// A key that sorts edges as the forest grew over them, with those between two bushes last. Most
+// edges then close a short ring with earlier ones of their own bush.
+pub fn Forest.edge_order(self, from: Int, to: Int) -> (Bool, Int, Int) {
+  (a, b) = (@place_of(from), @place_of(to))
+  (a.bush != b.bush, max(a.turn, b.turn), min(a.turn, b.turn))
 }
 
 fn Forest.grow_tree(edit self, root: Int, links: [List<Link>]) {
@@ -34,13 +48,13 @@ fn Forest.grow_tree(edit self, root: Int, links: [List<Link>]) {
 
 // Returns the vertices of its last level.
 fn Forest.grow_bush(edit self, root: Int, links: [List<Link>]) -> List<Int> {
-  @is_reached[root] = true
+  @add(root, bush: root)
   var level: List<Int> = [root], widths: List<Int> = [1]
   while is_widening(widths) {
     for from in replace(edit level, []) {
       for link in links[from] {
         if @has(link.to) { continue }
-        @is_reached[link.to] = true
+        @add(link.to, bush: root)
         @edges.add(link.edge)
         level.push(link.to)
       }
@@ -52,7 +66,12 @@ fn Forest.grow_bush(edit self, root: Int, links: [List<Link>]) -> List<Int> {
   level
 }
 
-fn Forest.has(self, vertex: Int) -> Bool { @is_reached[vertex] }
+fn Forest.add(edit self, vertex: Int, bush: Int) {
+  @places[vertex] = Place { bush, turn: @count }
+  @count += 1
+}
+
+fn Forest.has(self, vertex: Int) -> Bool { @places[vertex] is not none }
 
 // Whether the last level is over a quarter wider than the one at half its depth. On an open sheet,
 // it's twice as wide.

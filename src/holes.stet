@@ -104,7 +104,7 @@ fn CellSet.tightest_borders(self, edges: Set<List<Int>>, known: [List<V>]) -> Li
 
   graph = Graph(@numbering.count(), edges)
   (picked, solver) = @pick_cells_off(graph.forest.edges, edges, 1)
-  readings = solver.readings_from_each(picked)
+  readings = solver.readings_from_each(graph.in_order(picked))
   numbered = known.map(ring => @numbering.find(ring))
   graph.shortest_rings(readings, numbered).map(found => {
     ring = @numbering.vertices_of(found.vertices)

@@ -6,6 +6,10 @@
 // sum of that list's, so its readings must also see one of the rings in that sum, which can't be
 // shorter and isn't one of those found. Exchanging the two leaves a best list.
 //
+// Where rings tie, the choice decides how large the measurements will be. So the holes are taken,
+// and each vertex's links are tried, in the order that the forest grew. The rings then lie in
+// layers.
+//
 // The same exchange then puts in the rings that the caller already knows.
 import ./forest { Forest, Link }
 import ./fraction { Fraction }
@@ -26,7 +30,16 @@ pub fn Graph.new(vertex_count: Size, edges: read Set<List<Int>>) -> Graph {
   }
 
   forest = Forest(links)
+  for from in 0..links.size {
+    links[from].sort_by(link => forest.edge_order(from, link.to))
+  }
+
   Graph { edges, links, forest }
+}
+
+// Sorts edges in the order that the forest grew over them.
+pub fn Graph.in_order(self, edges: [Int]) -> List<Int> {
+  edges.sorted_by(edge => @forest.edge_order(@edges.key_at(edge)[0], @edges.key_at(edge)[1]))
 }
 
 // Returns a ring for each set of readings, using as many of the known rings as a best list can.
@@ -110,8 +123,7 @@ fn Search.new(graph: Graph) -> Search {
 fn Search.shortest_ring(edit self, graph: Graph, readings: Column) -> List<Int> {
   for edge, reading in readings { @readings[edge] = reading }
 
-  // The ring has an edge with a reading, so it goes through one of these.
-  roots = Set.of(readings.map((edge, _) => graph.edges.key_at(edge)[0]))
+  roots = graph.roots_for(readings)
 
   // Most of the roots may be far from a small hole, so none is searched further than it has to be.
   var limit = 4
@@ -124,6 +136,24 @@ fn Search.shortest_ring(edit self, graph: Graph, readings: Column) -> List<Int> 
     if limit >= graph.links.size { panic("some readings total zero along every ring") }
     limit *= 2
   }
+}
+
+// One end of each edge that has a reading, since the ring has such an edge. Each root costs a
+// search, so this takes the end that more of them share, or else the earlier.
+fn Graph.roots_for(self, readings: Column) -> Set<Int> {
+  var counts = Map<Int, Int>(), roots = Set<Int>()
+  for edge, _ in readings {
+    for end in @edges.key_at(edge) { counts.increment(end) }
+  }
+
+  for edge, _ in readings {
+    ends = @edges.key_at(edge)
+    if ends.any(end => roots.has(end)) { continue }
+    root = ends.min_by(end => (-counts[end], @forest.place_of(end).turn))
+    roots.add(root else panic("an edge has two ends"))
+  }
+
+  roots
 }
 
 fn Search.shortest_within(edit self, graph: Graph, roots: Set<Int>, longest: Int) -> List<Int>? {
