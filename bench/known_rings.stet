@@ -1,7 +1,7 @@
 // Gives sets their own rings back, with their cells in another order. It fails unless each keeps
 // them all in place, in under 5 seconds and at most three times as long as listing without them.
 import chains { CellSet }
-import ./long_shapes { Order, block }
+import ./long_shapes { Order, block, faces, pipelines, strip }
 
 fn main() -> u8 {
   var is_right = true
@@ -9,6 +9,18 @@ fn main() -> u8 {
   rings = rings_of(cube.sorted())
   for order in [Order.built, :built_reversed, :sorted_reversed, :shuffled] {
     if not keeps_quickly("cube, {order.name}", order.arrange(copy cube), rings) { is_right = false }
+  }
+
+  for (name, cells) in [
+    ("slab", block(40, 20, 4)),
+    ("bar", faces(faces(block(200, 3, 3)))),
+    ("grid", pipelines(100, 100)),
+    ("ladder", pipelines(10_000, 2)),
+    ("strip", strip(3_000, 5)),
+  ] {
+    (tidy, shuffled) = (cells.sorted(), Order.shuffled.arrange(copy cells))
+    if not keeps_quickly("{name}, shuffled", shuffled, rings_of(tidy)) { is_right = false }
+    if not keeps_quickly("{name}, sorted", tidy, rings_of(shuffled)) { is_right = false }
   }
 
   u8(Int(not is_right))
