@@ -29,6 +29,24 @@ pub fn Elimination.new(take matrix: Matrix) -> Elimination {
 // Removes one row and one column, or returns none if no entries are left.
 pub fn Elimination.next_step(edit self) -> Step? {
   (row, column) = try @choose_pivot()
+  @step_at(row, column)
+}
+
+// Returns the columns that aren't weighted sums of earlier ones, in order.
+pub fn first_independent(take matrix: Matrix) -> List<Int> {
+  // The first column of any row is one of them. It's only subtracted from later columns, which
+  // doesn't change which the rest are. So the rows can still be taken shortest first.
+  var elimination = Elimination(matrix), found = List<Int>()
+  while elimination.shortest_row() is some(row) {
+    column = elimination.matrix.rows[row].keys().min() else panic("a queued line has entries")
+    _ = elimination.step_at(row, column)
+    found.push(column)
+  }
+
+  found.sorted()
+}
+
+fn Elimination.step_at(edit self, row: Int, column: Int) -> Step {
   step = @matrix.eliminate(row, column)
   for (line, _) in step.others {
     @rows.add_load(line, row)
@@ -47,9 +65,9 @@ pub fn Elimination.next_step(edit self) -> Step? {
 // one with few of them (Markowitz's rule). On a mesh, most pivots are then alone in their row or
 // column, and change nothing. Going in the order given can take quadratic time and memory.
 fn Elimination.choose_pivot(edit self) -> (Int, Int)? {
+  row = try @shortest_row()
   rows = @matrix.rows
   columns = @matrix.columns
-  row = try @rows.shortest(line => rows[line].size)
   best_in_row = @columns.best_of(rows[row].keys(), line => columns[line].size)
   if @cost(row, best_in_row) == 0 { return (row, best_in_row) }
 
@@ -61,6 +79,8 @@ fn Elimination.choose_pivot(edit self) -> (Int, Int)? {
     (best_in_column, column)
   }
 }
+
+fn Elimination.shortest_row(edit self) -> Int? { @rows.shortest(line => @matrix.rows[line].size) }
 
 fn Elimination.cost(self, row: Int, column: Int) -> Int {
   (@matrix.rows[row].size - 1) * (@matrix.columns[column].size - 1)

@@ -30,8 +30,7 @@ pub fn Matrix.new(row_count: Size, take columns: List<Column>) -> Matrix {
 
 // Pivots on one entry, which empties its row and its column.
 pub fn Matrix.eliminate(edit self, row: Int, column: Int) -> Step {
-  var entries = replace(edit @columns[column], Column())
-  for changed, _ in entries { @rows[changed].swap_remove(column) }
+  var entries = @remove_column(column)
   pivot = entries.swap_remove(row) else panic("the pivot is in its column")
   others = entries.into_list()
 
@@ -60,20 +59,22 @@ pub fn Matrix.totals_along(self, target: Column) -> Column {
   totals
 }
 
-// Scales one column so that it totals 1 along a target, and subtracts multiples of it from the
-// others so that they total 0. Its own total mustn't be 0 to begin with.
-pub fn Matrix.single_out(edit self, own: Int, target: Column) {
+// Subtracts multiples of one column from the others so that they total 0 along a target, and then
+// empties it. Its own total mustn't be 0.
+pub fn Matrix.use_up(edit self, own: Int, target: Column) {
   var totals = @totals_along(target)
   own_total = totals.swap_remove(own) else panic("the column meets the target")
-  entries = @columns[own].map((row, entry) => {
-    (row, entry.div(own_total) else panic("its total isn't zero"))
-  })
-
+  entries = @remove_column(own)
   for column, total in totals {
-    for (row, entry) in entries { @subtract(row, column, entry.mul(total)) }
+    multiple = total.div(own_total) else panic("its total isn't zero")
+    for row, entry in entries { @subtract(row, column, entry.mul(multiple)) }
   }
+}
 
-  for (row, entry) in entries { @columns[own][row] = entry }
+fn Matrix.remove_column(edit self, column: Int) -> Column {
+  entries = replace(edit @columns[column], Column())
+  for row, _ in entries { @rows[row].swap_remove(column) }
+  entries
 }
 
 fn Matrix.subtract(edit self, row: Int, column: Int, amount: Fraction) {

@@ -1,6 +1,6 @@
 // Finds the shortest rings around a set's holes, by de Pina's method. It starts with any readings
 // that tell the holes apart. For each set of them in turn, it takes the shortest ring that they
-// don't total zero along, and then adjusts the other sets so that they do.
+// don't total zero along, and then adjusts the remaining sets so that they do.
 //
 // No list of rings is shorter. Take a best list that has the rings found so far. The next one is a
 // sum of that list's, so its readings must also see one of the rings in that sum, which can't be
@@ -10,7 +10,9 @@
 // and each vertex's links are tried, in the order that the forest grew. The rings then lie in
 // layers.
 //
-// The same exchange then puts in the rings that the caller already knows.
+// The rings that the caller already knows then go in that list, each before the new ones of its
+// length. Dropping every ring that's a sum of earlier ones leaves a best list again.
+import ./elimination { first_independent }
 import ./forest { Forest, Link }
 import ./fraction { Fraction }
 import ./matrix { Column, Matrix }
@@ -48,24 +50,48 @@ pub fn Graph.in_order(self, edges: [Int]) -> List<Int> {
 pub fn Graph.shortest_rings(self, take readings: List<Column>, known: [List<Int>?]) -> List<Ring> {
   claim every ring in result { is_at(ring.vertices, ring.known, known) }
 
+  var rings = @rings_among(known)
+  if rings.is_empty() { return @new_rings(readings) }
+  rings.append(@new_rings(copy readings))
+  rings.sort_by(ring => ring.vertices.size)
+
+  // A ring is a sum of others, up to what the set can fill, exactly when its totals are. Exchanging
+  // rings one at a time would be far slower, since a list that's half exchanged has large readings.
+  matrix = Matrix(@edges.size, readings)
+  totals = rings.map(ring => {
+    matrix.totals_along(@signs_along(ring.vertices) else panic("each is a ring of the graph"))
+  })
+
+  first_independent(Matrix(matrix.columns.size, totals)).map(at => rings[at])
+}
+
+// The known rings that are rings of this graph, in their order.
+fn Graph.rings_among(self, known: [List<Int>?]) -> List<Ring> {
+  claim every ring in result { is_at(ring.vertices, ring.known, known) }
+
+  var rings = List<Ring>()
+  for position, ring in known {
+    invariant every kept in rings { is_at(kept.vertices, kept.known, known) }
+
+    vertices = ring else continue
+    if @signs_along(vertices) is not none { rings.push(Ring { vertices, known: position }) }
+  }
+
+  rings
+}
+
+// A best list of rings, shortest first.
+fn Graph.new_rings(self, take readings: List<Column>) -> List<Ring> {
+  claim every ring in result { ring.known is none }
+
   var matrix = Matrix(@edges.size, readings), search = Search(self), found = List<Ring>()
   for own in 0..matrix.columns.size {
     vertices = search.shortest_ring(self, matrix.columns[own])
-    matrix.single_out(own, @signs_along(vertices) else panic("the search finds only rings"))
+    matrix.use_up(own, @signs_along(vertices) else panic("the search finds only rings"))
     found.push(Ring { vertices, known: none })
   }
 
-  for position, ring in known {
-    invariant every kept in found { is_at(kept.vertices, kept.known, known) }
-
-    vertices = ring else continue
-    signs = @signs_along(vertices) else continue
-    own = place_for(signs, found, matrix) else continue
-    matrix.single_out(own, signs)
-    found[own] = Ring { vertices, known: position }
-  }
-
-  found.sort_by(ring => (ring.vertices.size, ring.known else known.size))
+  found.sort_by(ring => ring.vertices.size)
   found
 }
 
@@ -73,16 +99,6 @@ pub fn Graph.shortest_rings(self, take readings: List<Column>, known: [List<Int>
 spec fn is_at(vertices: [Int], position: Int?, known: [List<Int>?]) -> Bool {
   at = position else return true
   0 <= at < known.size and known[at] is some(ring) and ring == vertices
-}
-
-// Finds a new ring that a known one can replace. That has to be in the known ring's sum, or a hole
-// would be counted twice, and as long as it, or the list would grow. If several are, the one with
-// the fewest readings adds least to the others'.
-fn place_for(signs: Column, found: [Ring], matrix: Matrix) -> Int? {
-  matrix.totals_along(signs)
-    .keys()
-    .filter(at => found[at].known is none and found[at].vertices.size == signs.size)
-    .min_by(at => matrix.columns[at].size)
 }
 
 // The way that a ring runs along each of its edges, or none if it isn't a ring of this graph.

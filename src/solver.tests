@@ -1,4 +1,5 @@
 import random
+import ./elimination { first_independent }
 
 fn sparse(entries: [Int]) -> Column {
   var column = Column()
@@ -54,6 +55,16 @@ test "readings single out each column that no others add up to" (drawn: List<[En
     readings = List.filled_by(5, row => answers[answer].get(row) else Fraction(0))
     for at, column in columns { expect total(column, readings) == Fraction(Int(at == own)) }
   }
+}
+
+test "the first independent columns are those that no earlier ones add up to" (
+  drawn: List<[Entry; 5]>,
+) {
+  columns = drawn.map(column => column.map(n => Int(n)))
+  expect first_independent(Matrix(5, columns.map(column => sparse(column))))
+    == List
+      .filled_by(columns.size, at => at)
+      .filter(at => not is_solved(columns[..at], columns[at]))
 }
 
 test "weights can outgrow an Int" {
