@@ -112,3 +112,14 @@ pub fn strip(length: Int, width: Int) -> List<List<Int>> {
 
   cells
 }
+
+// Lays each pipe as several in a row, through new junctions.
+pub fn in_sections(pipes: [List<Int>], count: Int) -> List<List<Int>> {
+  var cells = List<List<Int>>()
+  for at, pipe in pipes {
+    stops = [pipe[0]] + List.filled_by(count - 1, joint => -1 - at * count - joint) + [pipe[1]]
+    for section in 0..count { cells.push(copy stops[section..=section + 1]) }
+  }
+
+  cells
+}

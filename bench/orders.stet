@@ -1,7 +1,7 @@
 // Times large shapes with their cells in several orders, and checks each answer. Its arguments are
 // the names of the cases to run. It fails if an answer is wrong or takes too long.
 import chains { CellSet, Chain, Fraction }
-import ./long_shapes { Order, block, faces, pipelines, strip, uneven_border }
+import ./long_shapes { Order, block, faces, in_sections, pipelines, strip, uneven_border }
 
 // A limit counts the time to prepare the set.
 table Case   | limit: Duration {
@@ -11,6 +11,7 @@ table Case   | limit: Duration {
   cube       | 5s
   cube_edges | 5s
   flow       | 5s
+  ladder     | 5s
 }
 
 const orders: List<Order> = [:built, :sorted, :built_reversed, :sorted_reversed, :shuffled]
@@ -42,6 +43,7 @@ fn Case.run(self, order: Order) -> Duration {
     :cube => time_cube(order.arrange(block(15, 15, 15)))
     :cube_edges => time_cube(order.arrange(faces(faces(block(15, 15, 15)))))
     :flow => time_flow(order)
+    :ladder => time_ladder(order)
   }
 }
 
@@ -94,6 +96,13 @@ fn time_flow(order: Order) -> Duration {
 
   check(filling is :patch(patch) and patch.boundary() == border, "the patch")
   check(splitting is :split([weight], _) and weight.is_zero(), "the split")
+  time
+}
+
+fn time_ladder(order: Order) -> Duration {
+  cells = order.arrange(in_sections(pipelines(3_000, 2), 6))
+  (holes, time) = timed(() => CellSet.of(cells).holes(1).list)
+  check(holes.size == 2_999 and holes.all(hole => hole.border.size() == 24), "the rings")
   time
 }
 
