@@ -60,8 +60,8 @@ pub fn Matrix.totals_along(self, target: Column) -> Column {
 }
 
 // Subtracts multiples of one column from the others so that they total 0 along a target, and then
-// empties it. Its own total mustn't be 0.
-pub fn Matrix.use_up(edit self, own: Int, target: Column) {
+// empties it. Its own total mustn't be 0. Returns the others that changed.
+pub fn Matrix.use_up(edit self, own: Int, target: Column) -> List<Int> {
   var totals = @totals_along(target)
   own_total = totals.swap_remove(own) else panic("the column meets the target")
   entries = @remove_column(own)
@@ -69,6 +69,8 @@ pub fn Matrix.use_up(edit self, own: Int, target: Column) {
     multiple = total.div(own_total) else panic("its total isn't zero")
     for row, entry in entries { @subtract(row, column, entry.mul(multiple)) }
   }
+
+  totals.keys()
 }
 
 fn Matrix.remove_column(edit self, column: Int) -> Column {

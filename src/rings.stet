@@ -85,15 +85,24 @@ fn Graph.new_rings(self, take readings: List<Column>) -> List<Ring> {
   claim every ring in result { ring.known is none }
 
   var matrix = Matrix(@edges.size, readings), search = Search(self), found = List<Ring>()
-  for own in 0..matrix.columns.size {
+
+  // A set is searched from each of its readings and then added to others, so the smallest goes
+  // first.
+  var queue =
+    Heap.of(List.filled_by(matrix.columns.size, at => (matrix.columns[at].size, at)), is_smaller)
+  while queue.pop(is_smaller) is some((size, own)) {
+    if size != matrix.columns[own].size { continue }
     vertices = search.shortest_ring(self, matrix.columns[own])
-    matrix.use_up(own, @signs_along(vertices) else panic("the search finds only rings"))
+    signs = @signs_along(vertices) else panic("the search finds only rings")
+    for at in matrix.use_up(own, signs) { queue.push((matrix.columns[at].size, at), is_smaller) }
     found.push(Ring { vertices, known: none })
   }
 
   found.sort_by(ring => ring.vertices.size)
   found
 }
+
+fn is_smaller(a: (Int, Int), b: (Int, Int)) -> Bool { a < b }
 
 // If a ring has a position among the known rings, it's the one that's there.
 spec fn is_at(vertices: [Int], position: Int?, known: [List<Int>?]) -> Bool {
