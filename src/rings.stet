@@ -147,7 +147,6 @@ fn Search.new(graph: Graph) -> Search {
 // The shortest ring that the readings don't total zero along.
 fn Search.shortest_ring(edit self, graph: Graph, readings: Column) -> List<Int> {
   for edge, reading in readings { @readings[edge] = reading }
-
   roots = graph.roots_for(readings)
 
   // Most of the roots may be far from a small hole, so none is searched further than it has to be.
