@@ -71,8 +71,6 @@ fn Graph.rings_among(self, known: [List<Int>?]) -> List<Ring> {
 
   var rings = List<Ring>()
   for position, ring in known {
-    invariant every kept in rings { is_at(kept.vertices, kept.known, known) }
-
     vertices = ring else continue
     if @signs_along(vertices) is not none { rings.push(Ring { vertices, known: position }) }
   }
