@@ -80,3 +80,11 @@ test "so do those of any block, whichever of its edges are there" {
   holes = CellSet.of(order.arrange(edges, u64(seed))).holes(1).list
   expect reading_count(holes) <= 2 * (1 + width + height) * holes.size
 }
+
+// Some of these are like tubes, whose measurements have to be long. So this compares the orders.
+test "no order makes a long shape's measurements far larger than another does" {
+  pattern = drawn_pattern(each(0..25), 120, 2)
+  counts =
+    Order.all.map(order => reading_count(CellSet.of(order.arrange(copy pattern)).holes(1).list))
+  for count in counts { expect counts.all(other => count <= 8 * other) }
+}
