@@ -5,6 +5,7 @@
 // sums, so ties go to the lightest line. If they went by position alone, one sum could run the
 // whole length of a long shape and be added to everything that it passed.
 import ./matrix { Matrix, Step }
+import ./scatter { scattered }
 
 pub type Elimination { matrix: Matrix, rows: Lines, columns: Lines }
 
@@ -15,9 +16,8 @@ type Lines { loads: List<Int>, queue: Heap<Item> }
 // The key is the line's size. In place of 1, it's a negative number that orders such lines.
 data Item { key: Int, line: Int }
 
-// Ties among this many entries or fewer are scattered, since a regular mesh would repeat a poor
-// choice all along its length. Among more, the first wins. Dense cells then all grow from one
-// vertex, which keeps the other columns short.
+// Ties among this many entries or fewer are scattered. Among more, the first wins, so that dense
+// cells all grow from one vertex, which keeps the other columns short.
 const most_scattered = 3
 
 pub fn Elimination.new(take matrix: Matrix) -> Elimination {
@@ -129,9 +129,3 @@ fn Lines.best_of(self, lines: [Int], size_of: fn(Int) -> Int) -> Int {
 }
 
 fn is_before(a: Item, b: Item) -> Bool { (a.key, a.line) < (b.key, b.line) }
-
-// A hash that orders lines as a shuffle would, but the same way every time.
-fn scattered(line: Int) -> Int {
-  mixed = u64.wrap(line) *% 0x9E37_79B9_7F4A_7C15
-  Int(((mixed ^ (mixed >> 32)) *% 0x9E37_79B9_7F4A_7C15) >> 1)
-}

@@ -5,6 +5,7 @@
 // side by side and never meet. So the tree is made of *bushes*, which are breadth-first trees that
 // stop once they're hardly getting wider. Each new bush grows from one vertex beside an earlier
 // one.
+import ./scatter { scattered }
 
 pub data Link { to: Int, edge: Int }
 
@@ -46,7 +47,7 @@ fn Forest.grow_tree(edit self, root: Int, links: [List<Link>]) {
   }
 }
 
-// Returns the vertices of its last level.
+// Returns the vertices of its last level, scattered so that the next bush isn't a copy of this one.
 fn Forest.grow_bush(edit self, root: Int, links: [List<Link>]) -> List<Int> {
   @add(root, bush: root)
   var level: List<Int> = [root], widths: List<Int> = [1]
@@ -63,7 +64,7 @@ fn Forest.grow_bush(edit self, root: Int, links: [List<Link>]) -> List<Int> {
     widths.push(level.size)
   }
 
-  level
+  level.sorted_by(tip => scattered(tip))
 }
 
 fn Forest.add(edit self, vertex: Int, bush: Int) {
