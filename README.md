@@ -110,23 +110,40 @@ A ring of yours takes the place of one of the same length. It keeps your first v
 A `Fraction` is made by `Fraction(3)`, `Fraction(3, 4)`, `from_float` or `from_big`. It has `add`, `sub`, `mul`, `div`, `neg`, `compare`, `sign`, `is_zero`, `is_whole`, `numerator`, `denominator` and `to_float`.
 
 ## Speed
-On shuffled meshes, grids and sensor networks of a million cells, `CellSet.of` took 3 to 9 seconds and about 1 GB, and `fill` took under 4 seconds. Each `fill` goes over the whole set, however small its border is. Random triangles with no geometry can be far slower, since the matrix fills in and its fractions grow: 5,000 took 3 seconds, and 8,450 took 25. To time these, build bench/main.stet and run it with arguments such as `torus 708`.
+On shuffled meshes, grids and sensor networks of a million cells, `CellSet.of` took 3 to 8 seconds and about 1 GB, and `fill` took under 4 seconds. Each `fill` goes over the whole set, however small its border is. Random triangles with no geometry can be far slower, since the matrix fills in and its fractions grow: 5,000 took 4 seconds, and 8,450 took 38. To time these, build bench/main.stet and run it with arguments such as `torus 708`.
 
 Holes cost nothing until you ask for them. These times are in seconds, for the loop holes of shuffled sets. To repeat them, add the dimension to the benchmark's arguments, as in `gaps 302 1`.
 
 | Set | Arguments | Holes | `of` | `hole_count` | `holes` | `split` |
 |-|-|-:|-:|-:|-:|-:|
-| A sheet of 180,000 triangles with small gaps | `gaps 302 1` | 200 | 0.7 | 0.4 | 1.6 | 0.25 |
-| The same with a million triangles | `gaps 708 1` | 200 | 5 | 3 | 12 | 2 |
-| 3,000 sensors with 50,000 triangles | `dropped 3000 1` | 132 | 0.2 | 0.01 | 0.4 | 0.01 |
-| 60,000 sensors with a million triangles | `dropped 60000 1` | 2,951 | 7 | 0.7 | 23 | 0.4 |
+| A sheet of 180,000 triangles with small gaps | `gaps 302 1` | 200 | 0.5 | 0.3 | 1.1 | 0.2 |
+| The same with a million triangles | `gaps 708 1` | 200 | 3 | 2 | 8 | 1.6 |
+| 3,000 sensors with 50,000 triangles | `dropped 3000 1` | 132 | 0.2 | 0.02 | 0.35 | 0.01 |
+| 60,000 sensors with a million triangles | `dropped 60000 1` | 2,951 | 5 | 0.6 | 12 | 0.1 |
 
-Giving these sets their own rings back added no time that could be measured. On sets with a thousand or more loop holes and no triangles, it took up to three times as long.
+Giving these sets their own rings back added no time that could be measured. On sets with a thousand or more loop holes and no triangles, it takes at most three times as long, even if the cells come in another order. The most that was measured is 1.7 times.
 
-Three kinds of shape are slow:
-- **Long rings on a wide surface.** The search covers all that's within half a ring's length, from many places. A torus of 20,000 triangles took 0.4 seconds to list, one of 80,000 took 7, and one of 180,000 took 39.
-- **Thousands of loop holes,** as when edges or tetrahedra are listed without triangles. Each measurement has to reach from its hole to the outside, so together they can be far larger than the set. A grid of 180,000 pipes has 89,401 holes, which took 13 seconds and 1.3 GB. A ladder of 9,000 pipes took 6 seconds, 4,000 random pipes took 15, and two hubs that share 20,000 neighbors took 15. A cube of 20,000 tetrahedra took from one to three minutes, depending on the order of its cells. Counting and splitting stay quick.
-- **Random or very wide cells.** 5,000 random triangles took 6 seconds to list their loops, and 12 for their cavities. Counting goes through every cell of that dimension on the set, so it takes longer than `of` where those far outnumber the listed ones. One cell of 100 vertices holds 160,000 triangles.
+The order of the cells seldom matters much. These times include `of`, and run from the quickest to the slowest of five orders: as built, sorted, the reverse of each, and shuffled and turned. None needed over 0.25 GB, and a bar, strip or line of pipes that's twice as long takes about twice as long. To repeat them, build bench/orders.stet and run it with the case's name.
+
+| Work | Case | Seconds |
+|-|-|-:|
+| Listing the 36,000 cavities of a bar of 84,008 triangles | `bar` | 0.6 to 1 |
+| The same, twice as long | `long_bar` | 1.6 to 2.5 |
+| Listing the 4,000 gaps of a strip of 112,000 triangles | `strip` | 0.8 to 1.2 |
+| Listing the 21,600 loop holes of a cube of 20,250 tetrahedra, or of its edges | `cube`, `cube_edges` | 0.5 to 0.6 |
+| Filling and then splitting a flow of unrelated fractions, on three lines of 99,997 pipes in all | `flow` | 1.1 to 1.5 |
+| Listing the 2,999 holes of a ladder of 54,000 pipes | `ladder` | 0.2 to 0.3 |
+
+Four kinds of shape are still slow:
+- **Long rings on a wide surface.** The search covers all that's within half a ring's length, from many places. A torus of 20,000 triangles took 0.3 seconds to list, one of 80,000 took 4, and one of 180,000 took 30.
+- **Thousands of holes that are far from the outside.** Each measurement, or each cavity's border, has to reach that far, so together they can be far larger than the set. A grid of 180,000 pipes has 89,401 loop holes, which took 10 seconds and 0.8 GB. A cube of 162,000 tetrahedra took 9 seconds and 0.9 GB, and the cavities of its triangles took 15 seconds and 1.4 GB. A tube's only outside is its ends, so one with 1,000 gaps along it took 2 to 3 seconds, and that grows with the square of its length. Counting and splitting stay quick.
+- **Vertices with thousands of edges.** The search for each ring nearby goes through them all. Two hubs that share 20,000 neighbors took 10 seconds.
+- **Random or very wide cells.** 5,000 random triangles took 5 seconds to list their loops, and 14 for their cavities. 4,000 random pipes took 1.5 seconds among 2,000 junctions, and 16 among 1,000. Counting goes through every cell of that dimension on the set, so it takes longer than `of` where those far outnumber the listed ones. One cell of 100 vertices holds 160,000 triangles.
+
+The order still matters in three places:
+- Shuffled cells can take two or three times as long as sorted ones, since neighbors are then far apart in memory.
+- A closed cylinder with 40,000 sides and a fan on each end, less 200 of its triangles, took 4 seconds to list sorted and 35 shuffled.
+- Ties between rings are broken by rules of thumb, which a long shape that repeats an irregular pattern of triangles can defeat. One with 4,804 loop holes took at most 0.5 seconds in ten orders, but 20 seconds and 1.3 GB in another. If that happens, try shuffling the cells.
 
 An exact total grows with each new denominator, and each term takes time in proportion to its length. With random denominators up to a million, 10,000 readings took 0.2 seconds to total, and 40,000 took 1.6.
 
@@ -157,6 +174,7 @@ The checks don't show that a list has every hole, or that its rings are the shor
 - That no hole is missed: `holes` lists them all, `hole_count` is right, and every closed border of that dimension on the set gets a split. A missed hole would make `split` panic, but only on a border that goes around it.
 - That the rings have the fewest edges, against a model that tries every ring. Also that they come shortest first, that a new hole's border matches its `ring`, that borders lie on the set and are one vertex in dimension 0, and that the same cells give the same holes.
 - Which of your rings are kept and in what order, and that a set which is given its own rings back lists the same rings in the same order, however its cells are ordered or turned.
+- That the order of the cells doesn't make borders, measurements or a patch's fractions large, on bars, strips, blocks, pipelines and drawn patterns. The scripts in test/ time the largest of these.
 - That `:off_set` is only given for a cell that's off the set, and that a split's weights are all zero exactly when `fill` finds a patch.
 - Vertices of types other than Int and Text.
 - Merges that change the type of vertex, fail or have effects, and that `image` is called once for each vertex.
