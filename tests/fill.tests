@@ -1,5 +1,6 @@
 import chains { CellSet, Chain, Fraction, Measurement }
 import ./model { Cell, Terms, Vertex, chain_of, model_around, model_of }
+import ./sets
 
 type Numbered = Chain<Int>
 
@@ -21,20 +22,8 @@ test "two loops around the same hole have a patch between them" {
 }
 
 test "a loop in the projective plane needs weights of a half" {
-  plane: List<List<Int>> = [
-    [0, 1, 2],
-    [0, 2, 3],
-    [0, 3, 4],
-    [0, 4, 5],
-    [0, 5, 1],
-    [1, 2, 4],
-    [2, 3, 5],
-    [3, 4, 1],
-    [4, 5, 2],
-    [5, 1, 3],
-  ]
-
-  :patch(patch) = CellSet.of(plane).fill(Numbered.ring([1, 2, 3])) else panic("halves fill it")
+  plane = CellSet.of(sets.projective_plane())
+  :patch(patch) = plane.fill(Numbered.ring([2, 3, 4])) else panic("halves fill it")
   expect patch.size() == 10 and patch.terms().all(term => term.weight == Fraction(1, 2))
 }
 

@@ -1,11 +1,7 @@
 import chains { CellSet, Chain, Fraction, Holes }
 import random
 import ./hole_model { adds_up, expect_holes, lying_on, model_rings }
-import ./sets { AnySet, lettered }
-
-fn ring(letters: Str) -> Chain<Char> { Chain.ring(letters.char_list()) }
-
-fn cell(letters: Str) -> Chain<Char> { Chain.cell(letters.char_list()) }
+import ./sets { AnySet, cell, lettered, ring }
 
 fn holes_of(cells: Str, known: Str) -> Holes<Char> {
   CellSet.of(lettered(cells)).holes(1, lettered(known))
@@ -56,7 +52,7 @@ test "a ring that's filled, off the set, too short or repeats a vertex is passed
   expect marks_in(five) == [none] and rings_in(five)[0].sorted() == ['c', 'd', 'e']
 }
 
-test "so is one with a missing edge between the set's vertices, and a figure of eight" {
+test "a ring with a missing edge between the set's vertices, or a figure of eight, is passed over" {
   cells = "ab bc ca ad de ea pq qr rs st tu up xxy"
   known = each("abd", "bad", "dba", "pqrsut", "abx", "abcade", "abcabc", "aab", "a")
   expect holes_of(cells, known).list == holes_of(cells, "").list

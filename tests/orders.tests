@@ -36,7 +36,7 @@ test "any long shape's cavities have small borders in any order" {
   expect CellSet.of(cells).holes(2).list.sum(hole => hole.border.size()) <= 10 * cells.size
 }
 
-test "so do the cavities of a bar of any thickness" {
+test "the cavities of a bar of any thickness have small borders in any order" {
   (width, height) = each((1, 1), (2, 1), (3, 1), (4, 1), (1, 3), (3, 3))
   cells = each(Order.all).arrange(faces(block(600 / (width * height), width, height)))
   expect CellSet.of(cells).holes(2).list.sum(hole => hole.border.size()) <= 5 * cells.size
@@ -55,7 +55,7 @@ test "a strip's gaps have short measurements in any order" {
   expect holes.size == 100 and reading_count(holes) <= 30 * holes.size
 }
 
-test "so do the gaps of a strip of any width, and the squares between pipelines" {
+test "the holes of strips and pipelines of any width have short measurements in any order" {
   width = each(2..9)
   cells = each(Order.all).arrange(each(strip(1_200 / width, width), pipelines(600 / width, width)))
   expect reading_count(CellSet.of(cells).holes(1).list) <= 5 * cells.size
@@ -68,7 +68,7 @@ test "a cube's loop holes have small measurements in any order" {
 }
 
 // A measurement may have to cross a block, but needn't go along it or spread over a whole slice.
-test "so do those of any block, whichever of its edges are there" {
+test "the loop holes of any block's edges have small measurements, with or without diagonals" {
   seed = each(0..40)
   var rng = random.new(seed)
   (width, height) = (1 + rng.below(6), 1 + rng.below(6))

@@ -1,7 +1,13 @@
-// Sets of available cells for the tests of holes.
+// Sets of available cells and borders that several tests share.
+import chains { Chain }
 import random
 
+// In these three, each letter is a vertex, so "abc" is a triangle or the ring around it.
 pub fn lettered(words: Str) -> List<List<Char>> { words.words().map(word => word.char_list()) }
+
+pub fn ring(letters: Str) -> Chain<Char> { Chain.ring(letters.char_list()) }
+
+pub fn cell(letters: Str) -> Chain<Char> { Chain.cell(letters.char_list()) }
 
 // It has a gap of one square and a gap of four.
 pub fn sheet_with_two_gaps() -> List<List<(Int, Int)>> {

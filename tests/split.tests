@@ -1,11 +1,7 @@
 import chains { CellSet, Chain, Fraction, Hole }
 import random
 import ./hole_model { adds_up, listed_in, lying_on }
-import ./sets { AnySet, lettered }
-
-fn ring(letters: Str) -> Chain<Char> { Chain.ring(letters.char_list()) }
-
-fn cell(letters: Str) -> Chain<Char> { Chain.cell(letters.char_list()) }
+import ./sets { AnySet, cell, lettered, ring }
 
 // A ring may run either way. This is 1 if it runs along the edge, and -1 if it runs against it.
 fn direction<V: Key + Copy + Owned>(hole: Hole<V>, edge: [V]) -> Fraction {
