@@ -89,11 +89,24 @@ test "a split that's wrong is caught" {
   expect not holes.is_split_of(border, [Fraction(0)], patch.add(Chain<Int>.cell([0, 2, 3])))
 }
 
-// Each of a ladder's measurements crosses it from its own square to one end, so totaling them all
-// would take quadratic time.
-test "a split's work is in proportion to the set, however long the measurements are" {
+// A split goes over its solver's steps.
+fn work_to_split(holes: Holes<Int>) -> Int {
+  holes.solver.steps.sum(step => 1 + step.others.size + step.multiples.size)
+}
+
+test "a split's work on a ladder is in proportion to the set" {
   ladder: List<List<Int>> =
     List.filled_by(200, at => [2 * at, 2 * at + 1]) + List.filled_by(398, at => [at, at + 2])
-  steps = CellSet.of(ladder).holes(1).solver.steps
-  expect steps.sum(step => 1 + step.others.size + step.multiples.size) <= 2 * ladder.size
+  expect work_to_split(CellSet.of(ladder).holes(1)) <= 2 * ladder.size
+}
+
+// A tube's only outside is its ends, so the measurement of each square has to run along it, and
+// totaling them all would take quadratic time. It's five pipes around, so that a ring around it
+// can't stand in for a square.
+test "a split's work is in proportion to the set, however long the measurements are" {
+  tube: List<List<Int>> = List.filled_by(500, at => [at, at / 5 * 5 + (at + 1) % 5])
+    + List.filled_by(495, at => [at, at + 5])
+  holes = CellSet.of(tube).holes(1)
+  expect holes.list.sum(hole => hole.measurement.terms().size) >= 10 * tube.size
+  expect work_to_split(holes) <= 2 * tube.size
 }
