@@ -1,7 +1,8 @@
 // Gives sets their own rings back, with their cells in another order. It fails unless each keeps
 // them all in place, in under 5 seconds and at most three times as long as listing without them.
 import chains { CellSet }
-import ./long_shapes { Order, block, faces, pipelines, strip }
+import ./cell_order { Order }
+import ./meshes { block, faces, pipelines, strip }
 
 fn main() -> u8 {
   var is_right = true

@@ -2,6 +2,7 @@
 // dimension follows, it also times counting those holes, listing them and splitting the border. In
 // dimension 1, it then gives the rings back to the same cells in another order.
 import chains { CellSet, Chain }
+import ./cell_order { Order }
 import ./shapes
 
 fn main() -> u8 {
@@ -72,7 +73,7 @@ fn time_holes(available: CellSet<Int>, dimension: Int, border: Chain<Int>) -> Li
 }
 
 fn time_known_rings(shape: shapes.Shape, rings: [List<Int>]) {
-  available = CellSet.of(shape.rearranged_cells())
+  available = CellSet.of(Order.shuffled.arrange(shape.cells, seed: 5))
   started = Clock.monotonic()
   holes = available.holes(1, rings)
   time = Clock.monotonic() - started

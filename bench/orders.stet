@@ -1,7 +1,9 @@
 // Times large shapes with their cells in several orders, and checks each answer. Its arguments are
 // the names of the cases to run. It fails if an answer is wrong or takes too long.
 import chains { CellSet, Chain, Fraction }
-import ./long_shapes { Order, block, faces, in_sections, pipelines, strip, uneven_border }
+import ./cell_order { Order }
+import ./meshes { block, faces, in_sections, pipelines, strip }
+import ./shapes { uneven_border }
 
 // A limit counts the time to prepare the set.
 table Case   | limit: Duration {

@@ -1,29 +1,37 @@
-// Large inputs whose answers are known, for the benchmark and the tests.
-import chains { Chain }
+// Large sets of cells, each with a border whose answer is known, for the benchmark and the tests.
+import chains { Chain, Fraction }
 import random
+import ./meshes { block, grid, pipelines }
 
 pub data Shape { cells: List<List<Int>>, border: Chain<Int> }
 
-// The shape's cells in another order, with some of them turned.
-pub fn Shape.rearranged_cells(self) -> List<List<Int>> {
-  var cells = copy @cells, rng = random.new(5)
+// Shuffles the cells, since a lucky order mustn't be what makes a search fast. It doesn't turn
+// them, so a patch of them all can still have a weight of 1 on each.
+fn Shape.new(take cells: List<List<Int>>, take border: Chain<Int>) -> Shape {
+  var rng = random.new(1)
   rng.shuffle(edit cells)
-  for edit cell in cells { rng.shuffle(edit cell) }
-  cells
+  Shape { cells, border }
+}
+
+// The border is the boundary of a hundred of the cells, so it has a patch.
+fn Shape.with_some_border(take cells: List<List<Int>>) -> Shape {
+  var shape = Shape(cells, Chain.zero())
+  shape.border = sum_of(shape.cells.first_items(100)).boundary()
+  shape
 }
 
 // A square of triangles, and its rim. It has a patch unless it's punctured.
 pub fn sheet(side: Int, is_punctured: Bool) -> Shape {
-  var cells = grid(side, (x, y) => x * (side + 1) + y)
+  var cells = grid(side, side, (x, y) => x * (side + 1) + y)
   border = sum_of(cells).boundary()
   if is_punctured { _ = cells.swap_remove(side * side) }
-  shuffled(cells, border)
+  Shape(cells, border)
 }
 
 // A sheet with square gaps that don't touch, and its rim. The gaps are scattered, and are from 1 to
 // `widest` squares wide. Each has a plot of its own, so a small sheet may have fewer than `count`.
 pub fn gaps(side: Int, count: Int, widest: Int) -> Shape {
-  var cells = grid(side, (x, y) => x * (side + 1) + y), rng = random.new(4)
+  var cells = grid(side, side, (x, y) => x * (side + 1) + y), rng = random.new(4)
   border = sum_of(cells).boundary()
   across = side / (widest + 2)
   var plots = List.filled_by(across * across, at => at), removed = Set<Int>()
@@ -36,27 +44,19 @@ pub fn gaps(side: Int, count: Int, widest: Int) -> Shape {
   }
 
   cells.retain(cell => not removed.has(cell[0]))
-  shuffled(cells, border)
+  Shape(cells, border)
 }
 
 // A torus, which has no free edge to start from, and a loop around its tube, which has no patch.
 pub fn torus(side: Int) -> Shape {
-  cells = grid(side, (x, y) => (x % side) * side + y % side)
-  shuffled(cells, Chain.ring(List.filled_by(side, y => y)))
+  cells = grid(side, side, (x, y) => (x % side) * side + y % side)
+  Shape(cells, Chain.ring(List.filled_by(side, y => y)))
 }
 
 // A cube of tetrahedra, and a surface that they fill.
 pub fn solid(side: Int) -> Shape {
-  (x, y, z) = ((side + 1) * (side + 1), side + 1, 1)
-  var cells = List<List<Int>>()
-  for at in 0..side.pow(3) {
-    corner = at / (side * side) * x + at / side % side * y + at % side * z
-    for (first, second) in [(x, y), (x, z), (y, x), (y, z), (z, x), (z, y)] {
-      cells.push([corner, corner + first, corner + first + second, corner + x + y + z])
-    }
-  }
-
-  shuffled(cells, sum_of(cells).boundary())
+  cells = block(side, side, side)
+  Shape(cells, sum_of(cells).boundary())
 }
 
 // The triangles of that cube, of which most are redundant, and a loop that they fill.
@@ -66,7 +66,7 @@ pub fn foam(side: Int) -> Shape {
     for face in Chain.cell(tetrahedron).boundary().terms() { cells.push(face.cell) }
   }
 
-  shuffled_with_some_border(cells)
+  Shape.with_some_border(cells)
 }
 
 // Scattered sensors with a triangle for any three that hear each other, and a loop that they fill.
@@ -104,7 +104,7 @@ fn network(places: [(F64, F64)], span: Int) -> Shape {
     }
   }
 
-  shuffled_with_some_border(cells)
+  Shape.with_some_border(cells)
 }
 
 // Sensors that all hear each other, and a loop through all of them, which has a patch.
@@ -116,7 +116,7 @@ pub fn cluster(count: Int) -> Shape {
     }
   }
 
-  shuffled(cells, Chain.ring(List.filled_by(count, sensor => sensor)))
+  Shape(cells, Chain.ring(List.filled_by(count, sensor => sensor)))
 }
 
 // Random triangles with no geometry, which is the worst case, and a loop that they fill.
@@ -126,50 +126,28 @@ pub fn tangle(vertex_count: Int) -> Shape {
     List.filled_by(3, _ => rng.below(vertex_count))
   })
 
-  shuffled_with_some_border(cells)
+  Shape.with_some_border(cells)
 }
 
 // A grid of pipes, and a demand at one corner for what's supplied at the other.
 pub fn pipes(side: Int) -> Shape {
-  var cells = List<List<Int>>()
-  for at in 0..side * side {
-    if at % side > 0 { cells.push([at - 1, at]) }
-    if at >= side { cells.push([at - side, at]) }
+  Shape(pipelines(side, side), Chain<Int>.cell([0, side * side - 1]).boundary())
+}
+
+// The boundary of all the cells, when their weights are unrelated fractions.
+pub fn uneven_border(cells: [List<Int>]) -> Chain<Int> {
+  var flow = Chain<Int>.zero(), rng = random.new(2)
+  for cell in cells {
+    flow.add_cell(cell, Fraction(1 + rng.below(1_000_000), 1 + rng.below(1_000_000)))
   }
 
-  shuffled(cells, Chain<Int>.cell([0, side * side - 1]).boundary())
+  flow.boundary()
 }
 
 fn hears(a: (F64, F64), b: (F64, F64)) -> Bool { (a.0 - b.0).powi(2) + (a.1 - b.1).powi(2) < 6.0 }
-
-fn grid(side: Int, vertex: fn(Int, Int) -> Int) -> List<List<Int>> {
-  var cells = List<List<Int>>()
-  for x in 0..side {
-    for y in 0..side {
-      cells.push([vertex(x, y), vertex(x + 1, y), vertex(x + 1, y + 1)])
-      cells.push([vertex(x, y), vertex(x + 1, y + 1), vertex(x, y + 1)])
-    }
-  }
-
-  cells
-}
 
 fn sum_of(cells: [List<Int>]) -> Chain<Int> {
   var sum = Chain<Int>.zero()
   for cell in cells { sum.add_cell(cell) }
   sum
-}
-
-// A lucky order mustn't be what makes a search fast.
-fn shuffled(take cells: List<List<Int>>, take border: Chain<Int>) -> Shape {
-  var rng = random.new(1)
-  rng.shuffle(edit cells)
-  Shape { cells, border }
-}
-
-// The border is the boundary of a hundred of the cells, so it has a patch.
-fn shuffled_with_some_border(take cells: List<List<Int>>) -> Shape {
-  var shape = shuffled(cells, Chain.zero())
-  shape.border = sum_of(shape.cells.first_items(100)).boundary()
-  shape
 }

@@ -1,4 +1,5 @@
 import random
+import /bench/cell_order { shuffled_and_turned }
 
 // `fill` is only as sure as its checks, so these try them on wrong answers.
 
@@ -46,8 +47,7 @@ test "cells of any dimension and density take little more work in any order than
   var available = corridor(count, reach, width), rng = random.new(1)
   tidy = work_for(available)
   for _ in 0..5 {
-    rng.shuffle(edit available)
-    for edit cell in available { rng.shuffle(edit cell) }
+    available = shuffled_and_turned(available, edit rng)
     expect work_for(available) <= tidy + tidy / 4
   }
 }

@@ -1,5 +1,6 @@
 import chains { CellSet, Chain, Fraction, Holes }
 import random
+import /bench/cell_order { shuffled_and_turned }
 import ./hole_model { adds_up, expect_holes, lying_on, model_rings }
 import ./sets { AnySet, cell, lettered, ring }
 
@@ -112,7 +113,7 @@ fn drawn_rings(listed: [List<Int>], edit rng: random.Rng) -> List<List<Int>> {
   var rings = List.filled_by(20, _ => wander(edges, edit rng))
   for _ in 0..2 {
     earlier = listed.filter(_ => rng.below(8) > 0) + [[rng.below(20), rng.below(20)]]
-    rings.extend(rings_in(CellSet.of(sets.shuffled(earlier, edit rng)).holes(1)))
+    rings.extend(rings_in(CellSet.of(shuffled_and_turned(earlier, edit rng)).holes(1)))
   }
 
   rng.shuffle(edit rings)
@@ -144,7 +145,7 @@ fn expect_known_rings(listed: [List<Int>], known: [List<Int>], edit rng: random.
   }
 
   for own in [usual, rings_in(holes)] {
-    again = CellSet.of(sets.shuffled(listed, edit rng)).holes(1, own)
+    again = CellSet.of(shuffled_and_turned(listed, edit rng)).holes(1, own)
     expect rings_in(again) == own
     for at, hole in again.list { expect hole.known == at }
   }

@@ -2,7 +2,9 @@
 // an answer, which is the same on every machine, so these tests measure that.
 import chains { CellSet, Chain, Hole }
 import random
-import /bench/long_shapes { Order, block, drawn_pattern, faces, pipelines, strip, uneven_border }
+import /bench/cell_order { Order }
+import /bench/meshes { block, drawn_pattern, faces, pipelines, strip }
+import /bench/shapes { uneven_border }
 
 test "a bar's cavities have small borders in any order" {
   holes = CellSet.of(each(Order.all).arrange(faces(block(100, 2, 2)))).holes(2).list

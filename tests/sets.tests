@@ -1,6 +1,8 @@
 // Sets of available cells and borders that several tests share.
 import chains { Chain }
 import random
+import /bench/cell_order { shuffled_and_turned }
+import /bench/meshes { grid }
 
 // In these three, each letter is a vertex, so "abc" is a triangle or the ring around it.
 pub fn lettered(words: Str) -> List<List<Char>> { words.words().map(word => word.char_list()) }
@@ -16,16 +18,7 @@ pub fn sheet_with_two_gaps() -> List<List<(Int, Int)>> {
 
 // A sheet of 7 by 7 squares, less some of them. All of its triangles run counterclockwise.
 pub fn sheet_without(squares: [(Int, Int)]) -> List<List<(Int, Int)>> {
-  var cells = List<List<(Int, Int)>>()
-  for x in 0..7 {
-    for y in 0..7 {
-      if squares.has((x, y)) { continue }
-      cells.push([(x, y), (x + 1, y), (x + 1, y + 1)])
-      cells.push([(x, y), (x + 1, y + 1), (x, y + 1)])
-    }
-  }
-
-  cells
+  grid(7, 7, (x, y) => (x, y)).filter(cell => not squares.has(cell[0]))
 }
 
 // That sheet's outer rim, running counterclockwise.
@@ -67,14 +60,7 @@ pub fn drawn_set(seed: Int) -> List<List<Int>> {
   }
 
   if seed % 4 == 3 { _ = cells.swap_remove(rng.below(cells.size)) }
-  shuffled(cells, edit rng)
-}
-
-// The same cells in another order, with some of them turned.
-pub fn shuffled(take cells: List<List<Int>>, edit rng: random.Rng) -> List<List<Int>> {
-  rng.shuffle(edit cells)
-  for edit cell in cells { rng.shuffle(edit cell) }
-  cells
+  shuffled_and_turned(cells, edit rng)
 }
 
 // `counts` says how many random cells to draw in each dimension.

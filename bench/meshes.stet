@@ -1,38 +1,5 @@
-// Shapes whose cells come in the order that a program would build them, and other orders for them.
-import chains { Chain, Fraction }
+// Meshes and networks, whose cells come in the order that a program would build them.
 import random
-
-// `by_name` sorts the cells as if their vertices were texts, and `from_middle` starts halfway
-// along.
-pub table Order {
-  built
-  sorted
-  built_reversed
-  sorted_reversed
-  by_name
-  from_middle
-  shuffled
-}
-
-pub fn Order.arrange(self, take cells: List<List<Int>>, seed: u64 = 1) -> List<List<Int>> {
-  match self {
-    :built => cells
-    :sorted => cells.sorted()
-    :built_reversed => cells.reversed()
-    :sorted_reversed => cells.sorted().reversed()
-    :by_name => cells.sorted_by(cell => cell.map(vertex => "{vertex}").sorted())
-    :from_middle => {
-      cells.sort()
-      cells[cells.size / 2..] + cells[..cells.size / 2]
-    }
-    :shuffled => {
-      var rng = random.new(seed)
-      rng.shuffle(edit cells)
-      for edit cell in cells { rng.shuffle(edit cell) }
-      cells
-    }
-  }
-}
 
 // The tetrahedra of a block of cubes. Each cube has one for each order of stepping along the axes.
 pub fn block(length: Int, width: Int, height: Int) -> List<List<Int>> {
@@ -69,16 +36,6 @@ pub fn pipelines(length: Int, count: Int) -> List<List<Int>> {
   cells
 }
 
-// The boundary of all the cells, when their weights are unrelated fractions.
-pub fn uneven_border(cells: [List<Int>]) -> Chain<Int> {
-  var flow = Chain<Int>.zero(), rng = random.new(2)
-  for cell in cells {
-    flow.add_cell(cell, Fraction(1 + rng.below(1_000_000), 1 + rng.below(1_000_000)))
-  }
-
-  flow.boundary()
-}
-
 // A few random cells of one dimension, repeated along a line. Each copy shares half of its vertices
 // with the next.
 pub fn drawn_pattern(seed: Int, length: Int, dimension: Int) -> List<List<Int>> {
@@ -98,19 +55,26 @@ pub fn drawn_pattern(seed: Int, length: Int, dimension: Int) -> List<List<Int>> 
   cells.into_list()
 }
 
-// A sheet of squares that are cut in two. Every third square along its middle is left out.
-pub fn strip(length: Int, width: Int) -> List<List<Int>> {
-  var cells = List<List<Int>>()
+// A sheet of squares that are cut in two. A triangle's first vertex is its square's lowest corner,
+// and they all run counterclockwise.
+pub fn grid<V: Owned>(length: Int, width: Int, vertex: fn(Int, Int) -> V) -> List<List<V>> {
+  var cells = List<List<V>>()
   for x in 0..length {
     for y in 0..width {
-      if x % 3 == 1 and y == width / 2 { continue }
-      (corner, across) = (x * (width + 1) + y, (x + 1) * (width + 1) + y)
-      cells.push([corner, across, across + 1])
-      cells.push([corner, across + 1, corner + 1])
+      cells.push([vertex(x, y), vertex(x + 1, y), vertex(x + 1, y + 1)])
+      cells.push([vertex(x, y), vertex(x + 1, y + 1), vertex(x, y + 1)])
     }
   }
 
   cells
+}
+
+// Such a sheet, with every third square along its middle left out.
+pub fn strip(length: Int, width: Int) -> List<List<Int>> {
+  grid(length, width, (x, y) => x * (width + 1) + y).filter(cell => {
+    (x, y) = (cell[0] / (width + 1), cell[0] % (width + 1))
+    not (x % 3 == 1 and y == width / 2)
+  })
 }
 
 // Lays each pipe as several in a row, through new junctions.
