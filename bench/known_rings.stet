@@ -2,12 +2,13 @@
 // them all in place, in under 5 seconds and at most three times as long as listing without them.
 import chains { CellSet }
 import ./cell_order { Order }
+import ./checks { check, count_kept_in_place, rings_in, timed }
 import ./meshes { block, faces, pipelines, strip }
 
 fn main() -> u8 {
   var is_right = true
   cube = block(15, 15, 15)
-  rings = rings_of(cube.sorted())
+  rings = rings_in(CellSet.of(cube.sorted()).holes(1))
   for order in [Order.built, :built_reversed, :sorted_reversed, :shuffled] {
     if not keeps_quickly("cube, {order.name}", order.arrange(copy cube), rings) { is_right = false }
   }
@@ -20,15 +21,13 @@ fn main() -> u8 {
     ("strip", strip(3_000, 5)),
   ] {
     (tidy, shuffled) = (cells.sorted(), Order.shuffled.arrange(copy cells))
-    if not keeps_quickly("{name}, shuffled", shuffled, rings_of(tidy)) { is_right = false }
-    if not keeps_quickly("{name}, sorted", tidy, rings_of(shuffled)) { is_right = false }
+    for (order, now, before) in [("shuffled", shuffled, tidy), ("sorted", tidy, shuffled)] {
+      known = rings_in(CellSet.of(before).holes(1))
+      if not keeps_quickly("{name}, {order}", now, known) { is_right = false }
+    }
   }
 
   u8(Int(not is_right))
-}
-
-fn rings_of(cells: [List<Int>]) -> List<List<Int>> {
-  CellSet.of(cells).holes(1).list.filter_map(hole => hole.ring)
 }
 
 fn keeps_quickly(name: Str, cells: [List<Int>], rings: [List<Int>]) -> Bool {
@@ -40,12 +39,7 @@ fn keeps_quickly(name: Str, cells: [List<Int>], rings: [List<Int>]) -> Bool {
 }
 
 fn time_listing(cells: [List<Int>], rings: [List<Int>]) -> Duration {
-  started = Clock.monotonic()
-  holes = CellSet.of(cells).holes(1, rings).list
-  time = Clock.monotonic() - started
-  for at, ring in rings {
-    if holes[at].known != at or holes[at].ring != ring { panic("ring {at} wasn't kept in place") }
-  }
-
+  (holes, time) = timed(() => CellSet.of(cells).holes(1, rings).list)
+  check(count_kept_in_place(rings, holes) == rings.size, "the rings that were kept")
   time
 }

@@ -3,6 +3,7 @@
 // dimension 1, it then gives the rings back to the same cells in another order.
 import chains { CellSet, Chain }
 import ./cell_order { Order }
+import ./checks { count_kept_in_place, rings_in }
 import ./shapes
 
 fn main() -> u8 {
@@ -69,7 +70,7 @@ fn time_holes(available: CellSet<Int>, dimension: Int, border: Chain<Int>) -> Li
   }
 
   Console.print("{answer}, {(Clock.monotonic() - listed).ms()} ms to split")
-  holes.list.filter_map(hole => hole.ring)
+  rings_in(holes)
 }
 
 fn time_known_rings(shape: shapes.Shape, rings: [List<Int>]) {
@@ -77,11 +78,7 @@ fn time_known_rings(shape: shapes.Shape, rings: [List<Int>]) {
   started = Clock.monotonic()
   holes = available.holes(1, rings)
   time = Clock.monotonic() - started
-  var kept = 0
-  for at, hole in holes.list {
-    if hole.known == at and hole.ring == rings[at] { kept += 1 }
-  }
-
+  kept = count_kept_in_place(rings, holes.list)
   Console.print("{kept} rings kept in place, {time.ms()} ms to list again")
 }
 

@@ -2,6 +2,7 @@
 // the names of the cases to run. It fails if an answer is wrong or takes too long.
 import chains { CellSet, Chain, Fraction }
 import ./cell_order { Order }
+import ./checks { check, rings_in, timed }
 import ./meshes { block, faces, in_sections, pipelines, strip }
 import ./shapes { uneven_border }
 
@@ -68,8 +69,7 @@ fn time_strip(order: Order) -> Duration {
   (holes, time) = timed(() => CellSet.of(cells).holes(1))
   corners = List.filled_by(4_000, gap => 6 * (3 * gap + 1) + 2)
   squares: List<List<Int>> = corners.map(corner => [corner, corner + 1, corner + 6, corner + 7])
-  rings = holes.list.filter_map(hole => hole.ring)
-  check(rings.map(ring => ring.sorted()).sorted() == squares, "the rings")
+  check(rings_in(holes).map(ring => ring.sorted()).sorted() == squares, "the rings")
 
   rim = List.filled_by(12_000, x => 6 * x)
     + List.filled_by(5, y => 72_000 + y)
@@ -106,14 +106,4 @@ fn time_ladder(order: Order) -> Duration {
   (holes, time) = timed(() => CellSet.of(cells).holes(1).list)
   check(holes.size == 2_999 and holes.all(hole => hole.border.size() == 24), "the rings")
   time
-}
-
-fn timed<T: Owned>(work: fn() -> T) -> (T, Duration) {
-  started = Clock.monotonic()
-  answer = work()
-  (answer, Clock.monotonic() - started)
-}
-
-fn check(is_right: Bool, what: Str) {
-  if not is_right { panic("something's wrong with {what}") }
 }

@@ -1,15 +1,12 @@
 import chains { CellSet, Chain, Fraction, Holes }
 import random
 import /bench/cell_order { shuffled_and_turned }
+import /bench/checks { rings_in }
 import ./hole_model { adds_up, expect_holes, lying_on, model_rings }
 import ./sets { AnySet, cell, lettered, ring }
 
 fn holes_of(cells: Str, known: Str) -> Holes<Char> {
   CellSet.of(lettered(cells)).holes(1, lettered(known))
-}
-
-fn rings_in<V: Key + Copy + Owned>(holes: Holes<V>) -> List<List<V>> {
-  holes.list.filter_map(hole => hole.ring)
 }
 
 fn marks_in<V: Key + Copy + Owned>(holes: Holes<V>) -> List<Int?> {

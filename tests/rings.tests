@@ -1,23 +1,26 @@
 import chains { CellSet, Chain }
+import /bench/checks { rings_in }
 import ./hole_model { expect_holes, model_ring_sizes }
 import ./sets { AnySet, lettered }
 
-fn rings_of<V: Key + Copy + Owned>(listed: [List<V>]) -> List<List<V>> {
-  CellSet.of(listed).holes(1).list.map(hole => {
-    ring = hole.ring else panic("every hole of dimension 1 has one")
-    expect Set.of(ring).size == ring.size and hole.border == Chain.ring(ring)
-    copy ring
-  })
+// The set's rings, once it's checked that each hole has one, which is its border and repeats no
+// vertex.
+fn checked_rings<V: Key + Copy + Owned>(listed: [List<V>]) -> List<List<V>> {
+  holes = CellSet.of(listed).holes(1)
+  rings = rings_in(holes)
+  expect holes.list.map(hole => hole.border) == rings.map(ring => Chain.ring(ring))
+  expect rings.all(ring => Set.of(ring).size == ring.size)
+  rings
 }
 
-fn sizes_of(listed: [List<Int>]) -> List<Int> { rings_of(listed).map(ring => ring.size) }
+fn sizes_of(listed: [List<Int>]) -> List<Int> { checked_rings(listed).map(ring => ring.size) }
 
 test "a ring cuts across an available triangle" {
-  expect rings_of(lettered("abc cd da")).map(ring => ring.sorted()) == lettered("acd")
+  expect checked_rings(lettered("abc cd da")).map(ring => ring.sorted()) == lettered("acd")
 }
 
 test "a sheet's rings hug its gaps, and the smaller comes first" {
-  expect rings_of(sets.sheet_with_two_gaps()).map(ring => ring.sorted()) == [
+  expect checked_rings(sets.sheet_with_two_gaps()).map(ring => ring.sorted()) == [
     [(1, 1), (1, 2), (2, 1), (2, 2)],
     [(4, 4), (4, 5), (4, 6), (5, 4), (5, 6), (6, 4), (6, 5), (6, 6)],
   ]
