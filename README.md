@@ -181,4 +181,4 @@ The checks don't show that a list has every hole, or that its rings are the shor
 - Printing, that `terms` turns each cell so that its weight is positive, and a measurement's `zero`, `terms` and `==`, which just call a chain's.
 - That fractions are in lowest terms, and their conversions from and to floats. A fraction's `==` and `is_whole` rely on lowest terms, but a chain's `==` and the checks in `fill` don't.
 
-To read the proofs, start with src/laws.stet and the definitions at the end of src/chain.stet, src/cell_set.stet and src/hole_checks.stet. They describe a chain by the caller's own vertices, whatever numbers it gave them.
+To read the proofs, start with src/proofs/laws.stet and the definitions at the end of src/chain.stet, src/cell_set.stet and src/hole_checks.stet. They describe a chain by the caller's own vertices, whatever numbers it gave them.

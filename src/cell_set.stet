@@ -1,22 +1,22 @@
 // The cells that are available for a patch, and the search for one.
-part cell_set_lemmas, hole_checks, hole_lemmas, holes
+part hole_checks, holes, proofs/cell_set_lemmas, proofs/hole_lemmas
 
-import ./alternating {
-  AnyCell, sign_after_sorting, sign_between, sign_from_ascending, sign_with_itself,
-}
 import ./cells { is_below }
 import ./chain { Chain, Term }
-import ./formal_sums { Piece, dot, weight_in, weights_alternate }
 import ./fraction { Fraction }
 import ./matrix { Column }
 import ./measurement { Measurement }
 import ./numbering { Numbering }
-import ./parity { is_ascending, zero_means_repeat }
 import ./rings { Graph }
 import ./solver { Solver }
-import ./stokes { boundary_weight, is_boundary, total_on_boundary, zero_around_any_order }
 import ./sums { Probe, Sum }
-import ./units { Unit, is_whole_at, units }
+import ./proofs/alternating {
+  AnyCell, sign_after_sorting, sign_between, sign_from_ascending, sign_with_itself,
+}
+import ./proofs/formal_sums { Piece, dot, weight_in, weights_alternate }
+import ./proofs/parity { is_ascending, zero_means_repeat }
+import ./proofs/stokes { boundary_weight, is_boundary, total_on_boundary, zero_around_any_order }
+import ./proofs/units { Unit, is_whole_at, units }
 
 // The solver has a column for each cell's boundary and a row for each face, in these sets' orders.
 pub type CellSet<V: Key + Copy + Owned> {

@@ -1,6 +1,6 @@
 // A cell is a list of vertex numbers. Its orders fall into two orientations, and swapping any two
 // vertices goes from one to the other. The order that's stored is the ascending one.
-import ./parity { has_no_repeats, is_ascending, parity, passing }
+import ./proofs/parity { has_no_repeats, is_ascending, parity, passing }
 
 // Returns 1 if the vertices are oriented as their ascending order is, and -1 if they're oriented
 // the other way. Returns 0 if a vertex is repeated, since such a cell is its own reverse.

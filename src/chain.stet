@@ -1,14 +1,14 @@
 // Weighted sums of oriented cells over the caller's own vertices.
-part chain_lemmas
+part proofs/chain_lemmas
 
-import ./formal_sums { Piece, dot, same_weights, weight_in }
 import ./fraction { Fraction }
-import ./merges { moved }
 import ./numbering { Numbering }
-import ./reduced_sums { compare_one_way, is_part_of, is_reduced }
-import ./stokes { boundary_weight, is_boundary }
 import ./sums { Probe, Sum }
-import ./units {
+import ./proofs/formal_sums { Piece, dot, same_weights, weight_in }
+import ./proofs/merges { moved }
+import ./proofs/reduced_sums { compare_one_way, is_part_of, is_reduced }
+import ./proofs/stokes { boundary_weight, is_boundary }
+import ./proofs/units {
   Unit, has_units, is_whole_at, units, units_of_equal, units_of_product, units_of_signed,
   units_of_sum,
 }

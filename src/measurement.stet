@@ -1,13 +1,13 @@
 // A number on each oriented cell, such as the drop in voltage along an edge or the flux through a
 // triangle. Mathematicians call this a cochain.
-import ./alternating { sign_between }
 import ./cells
 import ./chain { Chain, Term }
-import ./formal_sums { Piece, dot, weight_after_reordering, weight_in }
 import ./fraction { Fraction }
-import ./incidence { around, over_faces }
 import ./sums { Probe }
-import ./units {
+import ./proofs/alternating { sign_between }
+import ./proofs/formal_sums { Piece, dot, weight_after_reordering, weight_in }
+import ./proofs/incidence { around, over_faces }
+import ./proofs/units {
   Unit, has_units, is_whole_at, units, units_of_difference, units_of_signed, units_of_sum,
 }
 

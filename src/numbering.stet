@@ -1,8 +1,8 @@
 // Numbers vertices in the order that they're first seen. Cells are oriented by these numbers, so a
 // type of vertex needs no order of its own, and can be a variant.
-import ./alternating { positions, renaming_keeps_signs, sign_between }
 import ./cells { is_below }
-import ./incidence { incidence, same_around }
+import ./proofs/alternating { positions, renaming_keeps_signs, sign_between }
+import ./proofs/incidence { incidence, same_around }
 
 // Copies share the table until one of them meets a new vertex.
 pub type Numbering<V: Key + Copy + Owned> { vertices: Frozen<Set<V>> }

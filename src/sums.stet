@@ -1,13 +1,13 @@
 // Weighted sums of cells whose vertices are numbers. This is the algebra beneath a chain, and is
 // the same for every type of vertex.
-part sum_lemmas
+part proofs/sum_lemmas
 
-import ./alternating { sign_after_sorting, sign_between }
 import ./cells { is_below }
 import ./fraction { Fraction }
-import ./incidence { incidence, over_faces }
-import ./parity { is_ascending }
-import ./units {
+import ./proofs/alternating { sign_after_sorting, sign_between }
+import ./proofs/incidence { incidence, over_faces }
+import ./proofs/parity { is_ascending }
+import ./proofs/units {
   has_units, is_whole_at, units, units_of_scaled, units_of_signed, units_of_sum, units_of_zero,
 }
 

@@ -1,6 +1,6 @@
 // Proofs have whole numbers but no fractions. So they count weights in units of 1/scale, for any
 // scale that makes all of the weights whole. That turns sums of fractions into sums of integers.
-import ./fraction { Fraction }
+import ../fraction { Fraction }
 
 // Lets a claim range over scales of any size, and not only those that fit in an Int.
 pub spec data Unit { scale: Int }

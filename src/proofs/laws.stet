@@ -1,14 +1,14 @@
 // Laws about several calls, each as a function that makes them. Nothing imports this module. It's
 // only here for its proofs, which are for vertices of type Int and of type Text.
 import ./alternating { AnyCell }
-import ./cell_set {
+import ../cell_set {
   CellSet, Filling, Holes, Splitting, is_patch, is_split, refusal_leaves_no_patch, splits_agree,
 }
-import ./chain { Chain }
+import ../chain { Chain }
 import ./formal_sums { weight_in }
 import ./merges { moving_keeps_boundary }
-import ./fraction { Fraction }
-import ./measurement { Measurement }
+import ../fraction { Fraction }
+import ../measurement { Measurement }
 import ./parity { swap_flips, swapped }
 import ./stokes { second_boundary_cancels }
 import ./units { Unit }
