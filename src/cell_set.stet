@@ -58,8 +58,9 @@ pub fn CellSet.of(available: [List<V>]) -> CellSet<V> {
     keep_cell(vertices, edit numbering, edit ascending)
   }
 
-  // Ties between pivots go to the first cells and faces. Sorting puts those around one vertex, so
-  // that the pivots grow one patch and not many, which keeps the other columns short.
+  // Where cells are dense, pivots that tie in size and load go to the first cells and faces, as
+  // elimination.stet explains. Sorting puts those around one vertex, so that the pivots grow one
+  // patch and not many, which keeps the other columns short.
   ascending = Set.of(ascending.keys().sorted())
 
   var faces = Set<List<Int>>(), columns = List<Column>()

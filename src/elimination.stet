@@ -9,21 +9,24 @@ import ./scatter { scattered }
 
 pub type Elimination { matrix: Matrix, rows: Lines, columns: Lines }
 
-// A line is queued again whenever it changes, so an item is out of date if its size is no longer
-// the line's.
-type Lines { loads: List<Int>, queue: Heap<Item> }
+// The rows, or the columns. Lines with a single entry go first, in an order of their own, and the
+// rest go by size. A line is queued again whenever it changes, so an item is out of date if it was
+// queued at another size than the line has now.
+type Lines { loads: List<Int>, singles: Heap<Item>, by_size: Heap<Item> }
 
-// The key is the line's size. In place of 1, it's a negative number that orders such lines.
-data Item { key: Int, line: Int }
+// The lowest rank goes first, and then the first line. In `by_size`, the rank is the line's size.
+data Item { rank: Int, line: Int }
 
 // Ties among this many entries or fewer are scattered. Among more, the first wins, so that dense
 // cells all grow from one vertex, which keeps the other columns short.
 const most_scattered = 3
 
 pub fn Elimination.new(take matrix: Matrix) -> Elimination {
-  rows = Lines(matrix.rows.size, line => row_key(matrix.rows[line].size, 1))
-  columns = Lines(matrix.columns.size, line => column_key(matrix.columns[line].size, line))
-  Elimination { matrix, rows, columns }
+  (row_count, column_count) = (matrix.rows.size, matrix.columns.size)
+  var elimination = Elimination { matrix, rows: Lines(row_count), columns: Lines(column_count) }
+  for row in 0..row_count { elimination.queue_row(row) }
+  for column in 0..column_count { elimination.queue_column(column) }
+  elimination
 }
 
 // Removes one row and one column, or returns none if no entries are left.
@@ -50,12 +53,12 @@ fn Elimination.step_at(edit self, row: Int, column: Int) -> Step {
   step = @matrix.eliminate(row, column)
   for (line, _) in step.others {
     @rows.add_load(line, row)
-    @rows.push(line, row_key(@matrix.rows[line].size, @rows.loads[line]))
+    @queue_row(line)
   }
 
   for (line, _) in step.multiples {
     @columns.add_load(line, column)
-    @columns.push(line, column_key(@matrix.columns[line].size, line))
+    @queue_column(line)
   }
 
   step
@@ -88,20 +91,18 @@ fn Elimination.cost(self, row: Int, column: Int) -> Int {
 
 // A row with one entry is a face on the outside. Taking the lightest first peels a mesh evenly, so
 // readings take the shortest way out.
-fn row_key(size: Int, load: Int) -> Int {
-  if size == 1 { Int.min_value() + load } else { size }
+fn Elimination.queue_row(edit self, row: Int) {
+  @rows.queue(row, @matrix.rows[row].size, rank_if_single: @rows.loads[row])
 }
 
 // Columns with one entry grow a tree. Growing it evenly would run long branches side by side, and a
 // patch would have to go all the way back to get from one to the next.
-fn column_key(size: Int, line: Int) -> Int {
-  if size == 1 { Int.min_value() + scattered(line) } else { size }
+fn Elimination.queue_column(edit self, column: Int) {
+  @columns.queue(column, @matrix.columns[column].size, rank_if_single: scattered(column))
 }
 
-fn Lines.new(count: Size, key_of: fn(Int) -> Int) -> Lines {
-  var items = List.filled_by(count, line => Item { key: key_of(line), line })
-  items.retain(item => item.key != 0)
-  Lines { loads: List.filled(count, 1), queue: Heap.of(items, is_before) }
+fn Lines.new(count: Size) -> Lines {
+  Lines { loads: List.filled(count, 1), singles: Heap(), by_size: Heap() }
 }
 
 // Terms that cancel are still counted, so a load can outgrow any Int. It only breaks ties.
@@ -109,17 +110,27 @@ fn Lines.add_load(edit self, line: Int, from: Int) {
   @loads[line] = @loads[line].saturating_add(@loads[from])
 }
 
-fn Lines.push(edit self, line: Int, key: Int) {
-  if key != 0 { @queue.push(Item { key, line }, is_before) }
+fn Lines.queue(edit self, line: Int, size: Int, rank_if_single: Int) {
+  if size == 1 {
+    @singles.push(Item { rank: rank_if_single, line }, is_before)
+  } else if size > 1 {
+    @by_size.push(Item { rank: size, line }, is_before)
+  }
 }
 
 // Returns the line with the fewest entries, of those that have any.
 fn Lines.shortest(edit self, size_of: fn(Int) -> Int) -> Int? {
-  loop {
-    Item { key, line } = try @queue.peek()
-    if max(key, 1) == size_of(line) { return line }
-    @queue.pop(is_before)
+  while @singles.peek() is some(Item { line, .. }) {
+    if size_of(line) == 1 { return line }
+    @singles.pop(is_before)
   }
+
+  while @by_size.peek() is some(Item { rank, line }) {
+    if size_of(line) == rank { return line }
+    @by_size.pop(is_before)
+  }
+
+  none
 }
 
 fn Lines.best_of(self, lines: [Int], size_of: fn(Int) -> Int) -> Int {
@@ -128,4 +139,4 @@ fn Lines.best_of(self, lines: [Int], size_of: fn(Int) -> Int) -> Int {
   }) else panic("a queued line has entries")
 }
 
-fn is_before(a: Item, b: Item) -> Bool { (a.key, a.line) < (b.key, b.line) }
+fn is_before(a: Item, b: Item) -> Bool { (a.rank, a.line) < (b.rank, b.line) }
