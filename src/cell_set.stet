@@ -4,7 +4,7 @@ part hole_checks, holes, proofs/cell_set_lemmas, proofs/hole_lemmas
 import ./cells { is_below }
 import ./chain { Chain, Term }
 import ./fraction { Fraction }
-import ./matrix { Column }
+import ./matrix { Column, Entries }
 import ./measurement { Measurement }
 import ./numbering { Numbering }
 import ./rings { Graph }
@@ -223,8 +223,8 @@ fn CellSet.search(self, border: Chain<V>) -> Proposal<V> {
   }
 
   match @solver.solve(target) {
-    :weights(weights) => :patch(@chain_on(@cells, weights))
-    :readings(readings) => :refusal(Measurement.of(@chain_on(@faces, readings)))
+    :weights(weights) => :patch(@chain_on(@cells, nonzero(weights)))
+    :readings(readings) => :refusal(Measurement.of(@chain_on(@faces, nonzero(readings))))
   }
 }
 
@@ -234,15 +234,21 @@ fn CellSet.find_in(self, basis: Set<List<Int>>, vertices: [V]) -> (Int, Int)? {
   (try basis.position(cells.ascending(numbers)), cells.orientation(numbers))
 }
 
-fn CellSet.chain_on(self, basis: Set<List<Int>>, weights: [Fraction]) -> Chain<V> {
+fn CellSet.chain_on(self, basis: Set<List<Int>>, weights: Entries) -> Chain<V> {
   proved require every cell in basis { is_below(cell, @numbering.count()) }
 
   var sum = Sum.zero()
+  for (at, weight) in weights { sum.add_cell(basis.key_at(at), weight) }
+  Chain.from_sum(copy @numbering, sum)
+}
+
+fn nonzero(weights: [Fraction]) -> Entries {
+  var entries = Entries()
   for at, weight in weights {
-    if not weight.is_zero() { sum.add_cell(basis.key_at(at), weight) }
+    if not weight.is_zero() { entries.push((at, weight)) }
   }
 
-  Chain.from_sum(copy @numbering, sum)
+  entries
 }
 
 // The claims above are written in terms of these definitions.

@@ -67,7 +67,7 @@ pub fn CellSet.holes(take self, dimension: Int, known: [List<V>] = []) -> Holes<
   solver = Solver(basis.size, columns)
 
   // Measuring once the borders are settled lets each take its own shortest way to the outside.
-  readings = solver.readings_for_each(List.filled_by(borders.size, at => @cells.size + at))
+  readings = solver.readings_for_columns(List.filled_by(borders.size, at => @cells.size + at))
   list = @measured(borders, readings, basis)
   if not @tells_apart(list) { panic("the holes' measurements don't fit") }
   Holes { list, set: self, basis, solver }
@@ -90,7 +90,7 @@ pub fn Holes.split(self, border: Chain<V>) -> Splitting<V> {
   }
 
   :weights(found) = @solver.solve(@set.column_on(@basis, terms)) else panic("a hole was missed")
-  patch = @set.chain_on(@set.cells, found[..@set.cells.size])
+  patch = @set.chain_on(@set.cells, nonzero(found[..@set.cells.size]))
   weights = copy found[@set.cells.size..]
   if not @is_split_of(border, weights, patch) { panic("a split doesn't fit") }
   :split(weights, patch)
@@ -104,7 +104,7 @@ fn CellSet.tightest_borders(self, edges: Set<List<Int>>, known: [List<V>]) -> Li
 
   graph = Graph(@numbering.count(), edges)
   (picked, solver) = @pick_cells_off(graph.forest.edges, edges, 1)
-  readings = solver.readings_from_each(graph.in_order(picked))
+  readings = solver.readings_from_rows(graph.in_order(picked)).map(each => Map.of_pairs(each))
   numbered = known.map(ring => @numbering.find(ring))
   graph.shortest_rings(readings, numbered).map(found => {
     ring = @numbering.vertices_of(found.vertices)
@@ -118,13 +118,13 @@ fn CellSet.any_borders(self, basis: Set<List<Int>>, dimension: Int) -> List<Bord
 
   solver = boundary_solver(basis.keys())
   (picked, _) = @pick_cells_off(Set.of(solver.steps.map(step => step.column)), basis, dimension)
-  solver.zero_sum_with_each(picked).map(weights => Border { chain: @sparse_chain(basis, weights) })
+  solver.zero_sums_with_columns(picked).map(weights => Border { chain: @chain_on(basis, weights) })
 }
 
 fn CellSet.measured(
   self,
   take borders: List<Border<V>>,
-  take readings: List<Column>,
+  take readings: List<Entries>,
   basis: Set<List<Int>>,
 ) -> List<Hole<V>> {
   proved require every cell in basis { is_below(cell, @numbering.count()) }
@@ -133,7 +133,7 @@ fn CellSet.measured(
   var holes = List<Hole<V>>()
   for at, border in take borders {
     // Each hole's readings are dropped as they're used, since there can be millions.
-    measurement = Measurement.of(@sparse_chain(basis, replace(edit readings[at], Column())))
+    measurement = Measurement.of(@chain_on(basis, replace(edit readings[at], Entries())))
     holes.push(Hole {
       border: take border.chain,
       measurement,
@@ -185,14 +185,6 @@ fn CellSet.column_on(self, basis: Set<List<Int>>, terms: [Term<V>]) -> Column {
     (row, sign) = @find_in(basis, term.cell) else panic("the border lies on the set")
     (row, term.weight.times_sign(sign))
   })
-}
-
-fn CellSet.sparse_chain(self, basis: Set<List<Int>>, weights: Column) -> Chain<V> {
-  proved require every cell in basis { is_below(cell, @numbering.count()) }
-
-  var sum = Sum.zero()
-  for at, weight in weights { sum.add_cell(basis.key_at(at), weight) }
-  Chain.from_sum(copy @numbering, sum)
 }
 
 // The cells of one dimension that are available, or lie at any depth within one that is.

@@ -4,14 +4,17 @@ import ./fraction { Fraction }
 // A column's entries by row. None of them is zero.
 pub type Column = Map<Int, Fraction>
 
+// Numbers that aren't zero, each with the position of its row or its column.
+pub type Entries = List<(Int, Fraction)>
+
 // One pivot. Multiples of its column were subtracted from the others to clear its row, and then
 // the column was removed.
 pub data Step {
   row: Int,
   column: Int,
   pivot: Fraction,
-  others: List<(Int, Fraction)>,     // The column's other entries at that time, by row.
-  multiples: List<(Int, Fraction)>,  // How much of it was subtracted, by column.
+  others: Entries,     // The column's other entries at that time, by row.
+  multiples: Entries,  // How much of it was subtracted, by column.
 }
 
 pub type Matrix {
@@ -34,7 +37,7 @@ pub fn Matrix.eliminate(edit self, row: Int, column: Int) -> Step {
   pivot = entries.swap_remove(row) else panic("the pivot is in its column")
   others = entries.into_list()
 
-  var multiples = List<(Int, Fraction)>()
+  var multiples = Entries()
   for target in replace(edit @rows[row], Set()) {
     cleared = @columns[target].swap_remove(row) else panic("a row lists only its own columns")
     multiple = cleared.div(pivot) else panic("no entry is zero")

@@ -2,7 +2,7 @@
 // shows why that can't be done.
 import ./elimination { Elimination }
 import ./fraction { Fraction }
-import ./matrix { Column, Matrix, Step }
+import ./matrix { Column, Entries, Matrix, Step }
 
 pub type Solver { row_count: Size, column_count: Size, internal readonly steps: List<Step> }
 
@@ -30,8 +30,12 @@ pub fn Solver.solve(self, target: Column) -> Answer {
     weights[step.column] = weight
   }
 
+  // These readings are 0 on every other row that has no pivot. So their total on the target is
+  // what's left of it in this one.
   if rest.find_where(entry => not entry.is_zero()) is some(row) {
-    return :readings(@readings_from(row))
+    var readings = List.filled(@row_count, Fraction(0))
+    readings[row] = Fraction(1)
+    return :readings(@complete_readings(readings))
   }
 
   // So far the weights are for the columns as they were at their steps, so undo the subtractions.
@@ -42,53 +46,39 @@ pub fn Solver.solve(self, target: Column) -> Answer {
   :weights(weights)
 }
 
-// Reads 1 on one row that has no pivot and 0 on the other such rows, and then gives each pivot's
-// row the reading that makes its column total zero. The total on a target is then what's left of
-// it in that one row.
-fn Solver.readings_from(self, row: Int) -> List<Fraction> {
-  var readings = List.filled(@row_count, Fraction(0))
-  readings[row] = Fraction(1)
-  for step in reverse @steps {
-    readings[step.row] = over_pivot(dot(step.others, readings), step).neg()
-  }
-
-  readings
-}
-
-// What `readings_from` gives for each of several rows that have no pivot. They're found in one
-// pass, which spends nothing on the readings that are zero.
-pub fn Solver.readings_from_each(self, rows: [Int]) -> List<Column> {
+// For each of several rows that have no pivot, readings that total zero on every column. They're 1
+// on that row, and 0 on the other rows that have no pivot.
+pub fn Solver.readings_from_rows(self, rows: [Int]) -> List<Entries> {
   transposed(@complete_readings(ones_at(rows, @row_count)), rows.size)
 }
 
 // For each of several columns, readings that total 1 on it and 0 on every other column. None of
 // those columns may be a weighted sum of the others in the matrix.
-pub fn Solver.readings_for_each(self, columns: [Int]) -> List<Column> {
-  transposed(@complete_readings(@pivot_readings_for(columns)), columns.size)
+pub fn Solver.readings_for_columns(self, columns: [Int]) -> List<Entries> {
+  transposed(@complete_readings(@totals_at_steps(columns)), columns.size)
 }
 
-// The readings that would give those totals if each step's column had only its pivot.
-fn Solver.pivot_readings_for(self, columns: [Int]) -> List<Column> {
-  var totals = ones_at(columns, @column_count), by_row = List.filled(@row_count, Column())
+// On each pivot's row, what the readings have to total on its column as it was at that step.
+fn Solver.totals_at_steps(self, columns: [Int]) -> List<ByAnswer> {
+  var by_column = ones_at(columns, @column_count), by_row = List.filled(@row_count, ByAnswer {})
   for step in @steps {
-    own = replace(edit totals[step.column], Column())
-    if own.is_empty() { continue }
-    for (column, multiple) in step.multiples { subtract(edit totals[column], own, multiple) }
-    subtract(edit by_row[step.row], own, over_pivot(Fraction(-1), step))
+    own = replace(edit by_column[step.column], ByAnswer {})
+    for (column, multiple) in step.multiples { by_column[column].subtract(own, multiple) }
+    by_row[step.row] = own
   }
 
   by_row
 }
 
-// Changes the readings on each pivot's row to make up for those on its column's other rows.
-fn Solver.complete_readings(self, take by_row: List<Column>) -> List<Column> {
+// Takes the reading on each row that has no pivot, and on each pivot's row, the total that its
+// column should have. It replaces those totals with the readings that give them.
+fn Solver.complete_readings<T: Amount + Owned>(self, take by_row: List<T>) -> List<T> {
   for step in reverse @steps {
     for (row, entry) in step.others {
-      if by_row[row].is_empty() { continue }
-      by_row.edit_two(step.row, row, (own, other) => {
-        subtract(edit own, other, over_pivot(entry, step))
-      })
+      by_row.edit_two(step.row, row, (own, other) => own.subtract(other, entry))
     }
+
+    by_row[step.row].divide_by_pivot(step)
   }
 
   by_row
@@ -96,36 +86,63 @@ fn Solver.complete_readings(self, take by_row: List<Column>) -> List<Column> {
 
 // For each of several columns that have no pivot, weights that make the columns add up to zero.
 // That column has weight 1, and the others with no pivot have none.
-pub fn Solver.zero_sum_with_each(self, columns: [Int]) -> List<Column> {
+pub fn Solver.zero_sums_with_columns(self, columns: [Int]) -> List<Entries> {
   var by_column = ones_at(columns, @column_count)
   for step in reverse @steps {
     for (column, multiple) in step.multiples {
-      by_column.edit_two(step.column, column, (own, other) => subtract(edit own, other, multiple))
+      by_column.edit_two(step.column, column, (own, other) => own.subtract(other, multiple))
     }
   }
 
   transposed(by_column, columns.size)
 }
 
-// Each line holds its entry in every answer. To begin with, an answer has just a 1 in its own line.
-fn ones_at(own_lines: [Int], line_count: Size) -> List<Column> {
-  var lines = List.filled(line_count, Column())
-  for answer, line in own_lines { lines[line][answer] = Fraction(1) }
+// To begin with, each answer has just a 1, in its own row or column.
+fn ones_at(own_lines: [Int], line_count: Size) -> List<ByAnswer> {
+  var lines = List.filled(line_count, ByAnswer {})
+  for answer, line in own_lines { lines[line].entries[answer] = Fraction(1) }
   lines
 }
 
-fn subtract(edit line: Column, other: Column, times: Fraction) {
-  for answer, entry in other {
-    edit held = line.get_or_insert(answer, Fraction(0))
-    held = held.sub(entry.mul(times))
-    if held.is_zero() { line.swap_remove(answer) }
+// What a row or a column holds while answers are worked out. For one answer that's just a fraction,
+// since a table for each row would slow a refusal.
+trait Amount {
+  subtract(edit self, other: Self, times: Fraction)
+  divide_by_pivot(edit self, step: Step)
+}
+
+Fraction is Amount {
+  fn subtract(edit self, other: Self, times: Fraction) {
+    if not other.is_zero() { self = @sub(other.mul(times)) }
+  }
+
+  fn divide_by_pivot(edit self, step: Step) {
+    if not @is_zero() { self = over_pivot(self, step) }
   }
 }
 
-fn transposed(take lines: List<Column>, answer_count: Size) -> List<Column> {
-  var answers = List.filled(answer_count, Column())
-  for line, entries in take lines {
-    for answer, entry in entries { answers[answer][line] = entry }
+// One row's or column's entry in each of several answers, by the answer's position. Zeros are left
+// out, so that finding all of the answers in one pass spends nothing on them.
+type ByAnswer { entries: Map<Int, Fraction> = Map() }
+
+ByAnswer is Amount {
+  fn subtract(edit self, other: Self, times: Fraction) {
+    for answer, entry in other.entries {
+      edit held = @entries.get_or_insert(answer, Fraction(0))
+      held = held.sub(entry.mul(times))
+      if held.is_zero() { @entries.swap_remove(answer) }
+    }
+  }
+
+  fn divide_by_pivot(edit self, step: Step) {
+    for _, edit entry in @entries { entry = over_pivot(entry, step) }
+  }
+}
+
+fn transposed(take lines: List<ByAnswer>, answer_count: Size) -> List<Entries> {
+  var answers = List.filled(answer_count, Entries())
+  for line, held in take lines {
+    for answer, entry in held.entries { answers[answer].push((line, entry)) }
   }
 
   answers
@@ -135,7 +152,7 @@ fn over_pivot(amount: Fraction, step: Step) -> Fraction {
   amount.div(step.pivot) else panic("no pivot is zero")
 }
 
-fn dot(entries: [(Int, Fraction)], values: [Fraction]) -> Fraction {
+fn dot(entries: Entries, values: [Fraction]) -> Fraction {
   var total = Fraction(0)
   for (at, entry) in entries {
     if not values[at].is_zero() { total = total.add(entry.mul(values[at])) }

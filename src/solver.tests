@@ -10,6 +10,12 @@ fn sparse(entries: [Int]) -> Column {
   column
 }
 
+fn dense(entries: Entries, size: Size) -> List<Fraction> {
+  var values = List.filled(size, Fraction(0))
+  for (at, entry) in entries { values[at] = entry }
+  values
+}
+
 fn total(entries: [Int], values: [Fraction]) -> Fraction {
   var total = Fraction(0)
   for at, entry in entries { total = total.add(values[at].mul(Fraction(entry))) }
@@ -50,9 +56,9 @@ test "readings single out each column that no others add up to" (drawn: List<[En
   needed = List
     .filled_by(columns.size, at => at)
     .filter(at => not is_solved(columns[..at] + columns[at + 1..], columns[at]))
-  answers = Solver(5, columns.map(column => sparse(column))).readings_for_each(needed)
+  answers = Solver(5, columns.map(column => sparse(column))).readings_for_columns(needed)
   for answer, own in needed {
-    readings = List.filled_by(5, row => answers[answer].get(row) else Fraction(0))
+    readings = dense(answers[answer], 5)
     for at, column in columns { expect total(column, readings) == Fraction(Int(at == own)) }
   }
 }
