@@ -1,5 +1,5 @@
 // The cells that are available for a patch, and the search for one.
-part hole_checks, holes, proofs/cell_set_lemmas, proofs/hole_lemmas
+part cell_columns, hole_checks, hole_search, holes, proofs/cell_set_lemmas, proofs/hole_lemmas
 
 import ./cells { is_below }
 import ./chain { Chain, Term }
@@ -58,15 +58,8 @@ pub fn CellSet.of(available: [List<V>]) -> CellSet<V> {
     keep_cell(vertices, edit numbering, edit ascending)
   }
 
-  // Where cells are dense, pivots that tie in size and load go to the first cells and faces, as
-  // elimination.stet explains. Sorting puts those around one vertex, so that the pivots grow one
-  // patch and not many, which keeps the other columns short.
   ascending = Set.of(ascending.keys().sorted())
-
-  var faces = Set<List<Int>>(), columns = List<Column>()
-  for cell in ascending { columns.push(boundary_column(cell, edit faces)) }
-
-  solver = Solver(faces.size, columns)
+  Boundaries { faces, solver } = take Boundaries.of(ascending)
   CellSet {
     numbering,
     cells: ascending,
@@ -105,25 +98,6 @@ fn keep_cell<V: Key + Copy + Owned>(
   }
 
   if sign != 0 { kept.put(key) }
-}
-
-// Adds the cell's faces to `faces`, and returns their signs by their positions there.
-fn boundary_column(cell: [Int], edit faces: Set<List<Int>>) -> Column {
-  claim every limit: Int {
-    if is_below(cell, limit) and every face in old faces { is_below(face, limit) } {
-      every face in faces { is_below(face, limit) }
-    }
-  }
-
-  var column = Column()
-  for opposite in 0..cells.face_count(cell) {
-    face = cells.face(cell, opposite)
-    row = faces.position(face) else faces.size
-    if row == faces.size { faces.put(face) }
-    column[row] = Fraction(cells.face_sign(opposite))
-  }
-
-  column
 }
 
 // Whether a cell is available, in either orientation.
@@ -214,41 +188,16 @@ fn CellSet.is_zero_around_cells(self, measurement: Measurement<V>) -> Bool {
 type Proposal<V: Key + Copy + Owned> = patch(Chain<V>) | refusal(Measurement<V>)
 
 fn CellSet.search(self, border: Chain<V>) -> Proposal<V> {
-  var target = Column()
-  for term in border.terms() {
+  target = match take @column_on(@faces, border) {
+    :column(column) => column
     // If no available cell has this as a face, then a reading on it alone is enough.
-    (row, sign) =
-      @find_in(@faces, term.cell) else return :refusal(Measurement.of(Chain.cell(term.cell)))
-    target[row] = term.weight.times_sign(sign)
+    :missing(face) => return :refusal(Measurement.of(Chain.cell(face)))
   }
 
   match @solver.solve(target) {
     :weights(weights) => :patch(@chain_on(@cells, nonzero(weights)))
     :readings(readings) => :refusal(Measurement.of(@chain_on(@faces, nonzero(readings))))
   }
-}
-
-// Returns a cell's position in a basis, and its orientation compared with the one that's there.
-fn CellSet.find_in(self, basis: Set<List<Int>>, vertices: [V]) -> (Int, Int)? {
-  numbers = try @numbering.find(vertices)
-  (try basis.position(cells.ascending(numbers)), cells.orientation(numbers))
-}
-
-fn CellSet.chain_on(self, basis: Set<List<Int>>, weights: Entries) -> Chain<V> {
-  proved require every cell in basis { is_below(cell, @numbering.count()) }
-
-  var sum = Sum.zero()
-  for (at, weight) in weights { sum.add_cell(basis.key_at(at), weight) }
-  Chain.from_sum(copy @numbering, sum)
-}
-
-fn nonzero(weights: [Fraction]) -> Entries {
-  var entries = Entries()
-  for at, weight in weights {
-    if not weight.is_zero() { entries.push((at, weight)) }
-  }
-
-  entries
 }
 
 // The claims above are written in terms of these definitions.

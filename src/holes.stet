@@ -38,7 +38,8 @@ pub fn CellSet.hole_count(self, dimension: Int) -> Int {
   var rest = @cells_on_set(dimension)
   for step in @solver.steps { rest.swap_remove(@faces.key_at(step.row)) }
 
-  rest.size - boundary_solver(rest.keys().sorted()).steps.size
+  rest = Set.of(rest.into_list().sorted())
+  rest.size - Boundaries.of(rest).solver.steps.size
 }
 
 // Lists as many holes as `hole_count` gives. In dimension 0, a border is one vertex of its part. In
@@ -56,19 +57,22 @@ pub fn CellSet.holes(take self, dimension: Int, known: [List<V>] = []) -> Holes<
   claim every hole in result.list { is_as_marked(hole.border, hole.ring, hole.known, known) }
 
   basis = Set.of(@cells_on_set(dimension).into_list().sorted())
-  borders = if dimension == 1 {
-    @tightest_borders(basis, known)
+  var list = if dimension == 1 {
+    @tightest_holes(basis, known)
   } else {
-    @any_borders(basis, dimension)
+    @any_holes(basis, dimension)
   }
 
   var columns = @boundaries_on(basis, dimension)
-  for border in borders { columns.push(@column_on(basis, border.chain.terms())) }
-  solver = Solver(basis.size, columns)
+  for hole in list {
+    :column(column) = take @column_on(basis, hole.border) else panic("a border lies on the set")
+    columns.push(column)
+  }
 
   // Measuring once the borders are settled lets each take its own shortest way to the outside.
-  readings = solver.readings_for_columns(List.filled_by(borders.size, at => @cells.size + at))
-  list = @measured(borders, readings, basis)
+  solver = Solver(basis.size, columns)
+  readings = solver.readings_for_columns(List.filled_by(list.size, at => @cells.size + at))
+  @measure(edit list, readings, basis)
   if not @tells_apart(list) { panic("the holes' measurements don't fit") }
   Holes { list, set: self, basis, solver }
 }
@@ -84,107 +88,16 @@ pub fn Holes.split(self, border: Chain<V>) -> Splitting<V> {
   claim (result is :not_closed) == not border.is_closed()
 
   if not border.is_closed() { return :not_closed }
-  terms = border.terms()
-  for term in terms {
-    if @set.find_in(@basis, term.cell) is none { return :off_set(term.cell) }
+  target = match take @set.column_on(@basis, border) {
+    :column(column) => column
+    :missing(cell) => return :off_set(cell)
   }
 
-  :weights(found) = @solver.solve(@set.column_on(@basis, terms)) else panic("a hole was missed")
+  :weights(found) = @solver.solve(target) else panic("a hole was missed")
   patch = @set.chain_on(@set.cells, nonzero(found[..@set.cells.size]))
   weights = copy found[@set.cells.size..]
   if not @is_split_of(border, weights, patch) { panic("a split doesn't fit") }
   :split(weights, patch)
-}
-
-// A hole that has no measurement yet.
-data Border<V: Key + Copy + Owned> { chain: Chain<V>, ring: List<V>? = none, known: Int? = none }
-
-fn CellSet.tightest_borders(self, edges: Set<List<Int>>, known: [List<V>]) -> List<Border<V>> {
-  claim every border in result { is_as_marked(border.chain, border.ring, border.known, known) }
-
-  graph = Graph(@numbering.count(), edges)
-  (picked, solver) = @pick_cells_off(graph.forest.edges, edges, 1)
-  readings = solver.readings_from_rows(graph.in_order(picked)).map(each => Map.of_pairs(each))
-  numbered = known.map(ring => @numbering.find(ring))
-  graph.shortest_rings(readings, numbered).map(found => {
-    ring = @numbering.vertices_of(found.vertices)
-    Border { chain: Chain.ring(ring), ring, known: found.known }
-  })
-}
-
-fn CellSet.any_borders(self, basis: Set<List<Int>>, dimension: Int) -> List<Border<V>> {
-  proved require every cell in basis { is_below(cell, @numbering.count()) }
-  claim every border in result { border.known is none }
-
-  solver = boundary_solver(basis.keys())
-  (picked, _) = @pick_cells_off(Set.of(solver.steps.map(step => step.column)), basis, dimension)
-  solver.zero_sums_with_columns(picked).map(weights => Border { chain: @chain_on(basis, weights) })
-}
-
-fn CellSet.measured(
-  self,
-  take borders: List<Border<V>>,
-  take readings: List<Entries>,
-  basis: Set<List<Int>>,
-) -> List<Hole<V>> {
-  proved require every cell in basis { is_below(cell, @numbering.count()) }
-  claim share_numbering(result, @numbering)
-
-  var holes = List<Hole<V>>()
-  for at, border in take borders {
-    // Each hole's readings are dropped as they're used, since there can be millions.
-    measurement = Measurement.of(@chain_on(basis, replace(edit readings[at], Entries())))
-    holes.push(Hole {
-      border: take border.chain,
-      measurement,
-      ring: take border.ring,
-      known: border.known,
-    })
-  }
-
-  holes
-}
-
-// `forest` is as many cells of the basis as can be had without making a closed border, so each
-// other cell closes exactly one. This picks such a cell for each hole. The solver's readings from
-// one of them total zero around every available cell, and are 0 on the forest and the other picked
-// cells.
-fn CellSet.pick_cells_off(
-  self,
-  forest: Set<Int>,
-  basis: Set<List<Int>>,
-  dimension: Int,
-) -> (List<Int>, Solver) {
-  var columns = @boundaries_on(basis, dimension)
-  for edit column in columns { column.retain((row, _) => not forest.has(row)) }
-
-  solver = Solver(basis.size, columns)
-  pivots = Set.of(solver.steps.map(step => step.row))
-  picked = List
-    .filled_by(basis.size, row => row)
-    .filter(row => not forest.has(row) and not pivots.has(row))
-  (picked, solver)
-}
-
-// A column for each available cell, which is empty unless its faces are of the basis's dimension.
-fn CellSet.boundaries_on(self, basis: Set<List<Int>>, dimension: Int) -> List<Column> {
-  @cells.map(cell => {
-    var column = Column()
-    if cell.size - 2 != dimension { return column }
-    for opposite in 0..cells.face_count(cell) {
-      row = basis.position(cells.face(cell, opposite)) else panic("a cell's faces lie on the set")
-      column[row] = Fraction(cells.face_sign(opposite))
-    }
-
-    column
-  })
-}
-
-fn CellSet.column_on(self, basis: Set<List<Int>>, terms: [Term<V>]) -> Column {
-  Map.of(terms, term => {
-    (row, sign) = @find_in(basis, term.cell) else panic("the border lies on the set")
-    (row, term.weight.times_sign(sign))
-  })
 }
 
 // The cells of one dimension that are available, or lie at any depth within one that is.
@@ -194,13 +107,6 @@ fn CellSet.cells_on_set(self, dimension: Int) -> Set<List<Int>> {
   var found = Set<List<Int>>()
   for cell in @cells { found.extend(cells.within(cell, dimension)) }
   found
-}
-
-// Has a column for each cell's boundary. As in `CellSet.of`, it's faster if the cells are sorted.
-fn boundary_solver(basis: [List<Int>]) -> Solver {
-  var faces = Set<List<Int>>(), columns = List<Column>()
-  for cell in basis { columns.push(boundary_column(cell, edit faces)) }
-  Solver(faces.size, columns)
 }
 
 // A hole that's marked as known has the ring at that position, and its border runs along that ring.

@@ -46,6 +46,12 @@ pub fn Solver.solve(self, target: Column) -> Answer {
   :weights(weights)
 }
 
+// The rows that have no pivot, in order.
+pub fn Solver.rows_without_pivots(self) -> List<Int> {
+  pivots = Set.of(@steps.map(step => step.row))
+  List.filled_by(@row_count, row => row).filter(row => not pivots.has(row))
+}
+
 // For each of several rows that have no pivot, readings that total zero on every column. They're 1
 // on that row, and 0 on the other rows that have no pivot.
 pub fn Solver.readings_from_rows(self, rows: [Int]) -> List<Entries> {
