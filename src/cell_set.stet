@@ -157,10 +157,10 @@ fn CellSet.has_cells_of(self, patch: Chain<V>) -> Bool {
 fn CellSet.is_refuted(self, border: Chain<V>, measurement: Measurement<V>) -> Bool {
   claim if result { is_refusal(measurement, border, @given.cells) }
 
-  not measurement.total(border).is_zero() and @is_zero_around_cells(measurement)
+  not measurement.total(border).is_zero() and @measurement_is_zero_around_cells(measurement)
 }
 
-fn CellSet.is_zero_around_cells(self, measurement: Measurement<V>) -> Bool {
+fn CellSet.measurement_is_zero_around_cells(self, measurement: Measurement<V>) -> Bool {
   claim every unit: Unit {
     if result and measurement.is_whole_at(unit.scale) {
       every cell in @given.cells { measurement.units_around(cell, unit.scale) == 0 }

@@ -248,11 +248,12 @@ internal fn Chain.add_multiple(edit self, other: Chain<V>, factor: Fraction) {
       }
     }
 
-    @add_product(other.cell_at(at), other.weight_at(at), factor)
+    @add_scaled_cell(other.cell_at(at), other.weight_at(at), factor)
   }
 }
 
-fn Chain.add_product(edit self, vertices: [V], weight: Fraction, factor: Fraction) {
+// Adds one cell with its weight times `factor`, in place.
+fn Chain.add_scaled_cell(edit self, vertices: [V], weight: Fraction, factor: Fraction) {
   claim every probe: Probe<V> {
     fine = probe.finer(probe.scale)
     if (old self).is_whole_at(fine.scale)
@@ -490,13 +491,14 @@ internal fn Chain.dot(self, other: Chain<V>) -> Fraction {
       }
     }
 
-    total = add_product(total, @weight_at(at), other.weight(@cell_at(at)))
+    total = plus_product(total, @weight_at(at), other.weight(@cell_at(at)))
   }
 
   total
 }
 
-fn add_product(total: Fraction, left: Fraction, right: Fraction) -> Fraction {
+// Returns `total + left * right`.
+fn plus_product(total: Fraction, left: Fraction, right: Fraction) -> Fraction {
   claim every unit: Unit {
     (scale, square) = (unit.scale, unit.scale * unit.scale)
     if is_whole_at(total, square) and is_whole_at(left, scale) and is_whole_at(right, scale) {

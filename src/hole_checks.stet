@@ -47,7 +47,7 @@ fn Readers.on(self, vertices: [V]) -> List<Int> {
   copy (@by_cell.get(cells.ascending(numbers)) else return [])
 }
 
-fn Readers.are_zero_around(self, cell: [V]) -> Bool {
+fn Readers.every_hole_is_zero_around(self, cell: [V]) -> Bool {
   claim every unit: Unit {
     every at in 0..@holes.size {
       if result and @holes[at].measurement.is_whole_at(unit.scale) {
@@ -132,10 +132,10 @@ fn CellSet.tells_apart(self, holes: [Hole<V>]) -> Bool {
     if not (hole.border.is_closed() and readers.single_out(own)) { return false }
   }
 
-  @are_zero_around_cells(readers)
+  @every_hole_is_zero_around_cells(readers)
 }
 
-fn CellSet.are_zero_around_cells(self, readers: Readers<V>) -> Bool {
+fn CellSet.every_hole_is_zero_around_cells(self, readers: Readers<V>) -> Bool {
   claim every unit: Unit {
     every hole in readers.holes {
       if result and hole.measurement.is_whole_at(unit.scale) {
@@ -157,7 +157,9 @@ fn CellSet.are_zero_around_cells(self, readers: Readers<V>) -> Bool {
       }
     }
 
-    if not readers.are_zero_around(@numbering.vertices_of(@cells.key_at(at))) { return false }
+    if not readers.every_hole_is_zero_around(@numbering.vertices_of(@cells.key_at(at))) {
+      return false
+    }
   }
 
   true
@@ -209,19 +211,6 @@ fn put_together<V: Key + Copy + Owned>(
       }
     } by {
       probe = Probe { cell: face.vertices, scale: unit.scale }
-      fine = probe.finer(probe.scale)
-      prove sum.answers(
-        fine,
-        before.answer(fine) + units(weights[at], unit.scale) * hole.border.answer(probe),
-      )
-    }
-
-    prove every unit: Unit {
-      if are_whole_at(weights, patch, holes, unit.scale) {
-        sum.is_whole_at(unit.scale * unit.scale)
-      }
-    } by {
-      probe = Probe<V> { cell: [], scale: unit.scale }
       fine = probe.finer(probe.scale)
       prove sum.answers(
         fine,

@@ -33,12 +33,15 @@ pub fn Numbering.assign(edit self, vertices: [V]) -> List<Int> {
 
 // Returns the vertices' numbers, or none if any of them is new.
 pub fn Numbering.find(self, vertices: [V]) -> List<Int>? {
+  // Vertex by vertex. The proof that a known ring comes back as it was given fails without this.
   claim (result is none) == any vertex in vertices { @number_of(vertex) is none }
   claim if result is some(numbers) {
     numbers.size == vertices.size
       and every at, vertex in vertices { @number_of(vertex) == numbers[at] }
   }
 
+  // The same of the whole list, in the terms that the lemmas use. Without this, the proofs of
+  // `CellSet.has` and `Readers.on` each need a long search.
   claim (result is none) == @numbered(vertices).has(-1)
   claim if result is some(numbers) { numbers == @numbered(vertices) }
 
